@@ -1,0 +1,33 @@
+test "fields are separated by spaces or by tabs" {
+  spaced = parse(1, "r5   1970-01-01T00:00:01  card 1/a b.CR2")
+  expect spaced.camera == "r5" and spaced.stamp == 1_000_000
+  expect spaced.file.path() == "card 1/a b.CR2"
+
+  tabbed = parse(1, "EOS R5\t1970:01:01 00:00:01\ta.CR2")
+  expect tabbed.camera == "EOS R5" and tabbed.stamp == 1_000_000
+}
+
+test "a dash stands for no camera or no time, and a sidecar's time is ignored" {
+  bare = parse(1, "- - a.JPG")
+  expect bare.camera is none and bare.stamp is none
+  expect parse(1, "r5 2026-07-01T09:00:00 a.xmp").stamp is none
+}
+
+test "a bad line is refused with its number" {
+  line = each(
+    "r5",
+    "r5 2026-06-13T14:03:22",
+    "r5 noon a.CR2",
+    "r5 2026:06:13 14:03:22 a.CR2",
+    "- 2026-06-13T14:03:22 a.CR2",
+    " 2026-06-13T14:03:22 a.CR2",
+    "r\u{7} - a.CR2",
+    "r5 - ../a.CR2",
+  )
+  expect parse(7, line) fails Remark { line: 7, .. }
+  expect parse(7, [255]) fails Remark { line: 7, .. }
+}
+
+test "no line causes a panic" (line: List<u8>) {
+  _ = parse(1, line) catch _ { return }
+}
