@@ -1,0 +1,156 @@
+// Works out which files belong to the same picture.
+import shlex
+import ./entries { Entry, Remark }
+import ./files { File, key }
+import ./stamps { Stamp, second }
+
+// A camera may stamp a raw file and its JPEG slightly differently.
+const max_companion_gap = 2 * second
+
+// The entries of one picture. The first is its main file, which has the camera and the time.
+pub data Group { camera: Text, stamp: Stamp, entries: List<Entry> }
+
+// A stray is a file that has no time and no picture. `problems` lists the lines whose picture is
+// in doubt, and the rest is only of use if there are none.
+pub data Grouping {
+  groups: List<Group> = [],
+  strays: List<Entry> = [],
+  problems: List<Remark> = [],
+}
+
+// Where a file with no time looks for its picture. The texts are keys, apart from the cameras.
+type Place =
+  | extending(path: Text)
+  | in_camera_folder(camera: Text, folder: Text, stem: Text)
+  | in_camera(camera: Text, stem: Text)
+  | in_folder(folder: Text, stem: Text)
+
+pub fn group(listed: [Entry]) -> Grouping {
+  var grouping = Grouping { groups: group_timed(listed), problems: find_repeats(listed) }
+  places = index_places(grouping.groups)
+  grouping.problems.append(find_time_clashes(grouping.groups, places))
+
+  for entry in listed {
+    if entry.stamp is not none { continue }
+
+    place = places_to_look(entry).first_where(place => places.has(place)) else {
+      grouping.strays.push(entry)
+      continue
+    }
+
+    if places[place] is [only] {
+      grouping.groups[only].entries.push(entry)
+    } else {
+      grouping.problems.push(remark(entry, "could belong to several pictures; name its camera"))
+    }
+  }
+
+  grouping
+}
+
+pub fn remark(entry: Entry, text: Str) -> Remark {
+  Remark { line: entry.line, text: "{shlex.quote(entry.file.path())} {text}" }
+}
+
+// The folder doesn't count, since raw files and JPEGs often go to different cards. The time does,
+// since a camera uses a name again when its counter rolls over.
+fn group_timed(listed: [Entry]) -> List<Group> {
+  var namesakes = Map<(Text, Text), List<Group>>()
+  for entry in listed {
+    if entry.camera is some(camera) and entry.stamp is some(stamp) {
+      namesakes.get_or_insert((camera, key(entry.file.stem)), [])
+        .push(Group { camera, stamp, entries: [entry] })
+    }
+  }
+
+  var groups = List<Group>()
+  for _, singles in namesakes {
+    for i, single in singles.sorted_by(single => single.stamp) {
+      if i > 0 and single.stamp - groups[groups.size - 1].stamp <= max_companion_gap {
+        groups[groups.size - 1].entries.extend(single.entries)
+      } else {
+        groups.push(single)
+      }
+    }
+  }
+
+  for edit each in groups {
+    each.entries.sort_by(entry => Int(entry.file.kind()))
+    each.stamp = each.entries[0].stamp else panic("only timed files were grouped")
+  }
+
+  groups
+}
+
+fn find_repeats(listed: [Entry]) -> List<Remark> {
+  var first_lines = Map<Text, Int>(), problems = List<Remark>()
+  for entry in listed {
+    first_line = first_lines.get_or_insert(key(entry.file.path()), entry.line)
+    if first_line != entry.line { problems.push(remark(entry, "repeats line {first_line}")) }
+  }
+
+  problems
+}
+
+// Returns the positions of the groups that are in each place.
+fn index_places(groups: [Group]) -> Map<Place, List<Size>> {
+  var places = Map<Place, List<Size>>()
+  for position, each in groups {
+    for entry in each.entries {
+      (folder, stem) = (key(entry.file.folder), key(entry.file.stem))
+      own_places: List<Place> = [
+        :extending(key(entry.file.path())),
+        :in_camera_folder(each.camera, folder, stem),
+        :in_camera(each.camera, stem),
+        :in_folder(folder, stem),
+      ]
+      for place in own_places {
+        edit positions = places.get_or_insert(place, [])
+        if positions.last() != position { positions.push(position) }
+      }
+    }
+  }
+
+  places
+}
+
+// Two files side by side with one stem and different times may be a picture and a later export of
+// it, or two pictures. Either guess could do harm, so the photographer has to say.
+fn find_time_clashes(groups: [Group], places: Map<Place, List<Size>>) -> List<Remark> {
+  var problems = List<Remark>()
+  for position, each in groups {
+    for entry in each.entries {
+      first =
+        places[:in_camera_folder(each.camera, key(entry.file.folder), key(entry.file.stem))][0]
+      if first == position { continue }
+
+      problems.push(
+        remark(
+          entry,
+          "has the name of line {groups[first].entries[0].line} but another time;"
+            + " give a companion - as its time, or move another picture to another folder",
+        )
+      )
+    }
+  }
+
+  problems
+}
+
+// The closest place comes first. IMG_1.CR2.xmp extends IMG_1.CR2.
+fn places_to_look(entry: Entry) -> List<Place> {
+  (folder, stem) = (key(entry.file.folder), key(entry.file.stem))
+  var places = List<Place>()
+  if entry.file.suffix.count(".") == 2 {
+    places.push(:extending(key(entry.file.path().cut_last('.').0)))
+  }
+
+  if entry.camera is some(camera) {
+    places.push(:in_camera_folder(camera, folder, stem))
+    places.push(:in_camera(camera, stem))
+  } else {
+    places.push(:in_folder(folder, stem))
+  }
+
+  places
+}
