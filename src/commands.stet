@@ -2,9 +2,10 @@
 import shlex
 import ./refusal { Refusal }
 
-pub type Command = help | quit
+pub type Command = help | quit | listing
 
 pub const help = """
+  help LISTING               start the listing: a line of CAMERA TIME PATH for each file, then END
   help HELP                  show this
   help QUIT                  end the session
   OK
@@ -18,6 +19,7 @@ pub fn parse(line: [u8]) -> Command fails Refusal {
   match (verb[..], words[1..]) {
     ("HELP", _) => :help
     ("QUIT", []) => :quit
+    ("LISTING", []) => :listing
     else => fail unknown()
   }
 }

@@ -1,5 +1,6 @@
 // These tests run the real main on a simulated network and clock.
 import server/scenarios { checkpoint, send_sigterm, wait, write_bytes }
+import ./helpers { dated }
 
 fn with_server(scenario: fn()) {
   scenarios.run(main, settings: ["--listen", "127.0.0.1:8090"], scenario)
@@ -13,6 +14,20 @@ fn send(connection: Str, text: Str) -> Text {
 fn connect(connection: Str) {
   expect send(connection, "") == "OK camera clock renaming session; HELP lists the commands\n"
 }
+
+fn listing_request(lines: [Str]) -> Text {
+  "LISTING\n" + lines.map(line => "{dated(line)}\n").join("") + "END\n"
+}
+
+const wedding: List<Str> = [
+  "r5 14:00:00 r5/IMG_1.CR3",
+  "r5 14:00:00 r5/IMG_1.JPG",
+  "r5 - r5/IMG_1.xmp",
+  "r5 14:05:00 r5/IMG_2.CR3",
+  "r5 17:00:00 r5/IMG_3.CR3",
+  "z6 15:02:00 z6/DSC_1.NEF",
+  "z6 15:05:00 z6/DSC_2.NEF",
+]
 
 test "the server greets, helps and says goodbye" with scenarios {
   with_server(() => {
@@ -49,5 +64,44 @@ test "a shutdown doesn't wait for an idle client" with scenarios {
     send_sigterm()
     expect since.exit_codes() == [0]
     expect checkpoint().at - since.at < 1000
+  })
+}
+
+test "a listing is summed up, and a session takes only one" with scenarios {
+  with_server(() => {
+    connect("a")
+    reply = send("a", listing_request(wedding))
+    expect reply.starts_with("camera r5 has 3 pictures\ncamera z6 has 2 pictures\n")
+    expect reply.ends_with("OK 5 pictures in 7 files\n")
+    expect send("a", listing_request(wedding))
+      == "ERR state this session has its listing; connect again\n"
+  })
+}
+
+test "a bad listing is refused whole, and can be sent again" with scenarios {
+  with_server(() => {
+    connect("a")
+    expect send("a", "LISTING\nQUIT\n\n{"x".repeat(3000)}\n- - a\n- - A\nend\n") == """
+      problem line 1: expected CAMERA TIME PATH
+      problem line 3: it's over 2048 bytes
+      problem line 5: A repeats line 4
+      ERR listing 3 problems; send the whole listing again
+
+      """
+    expect send("a", listing_request(wedding)).ends_with("OK 5 pictures in 7 files\n")
+  })
+}
+
+test "a typing mistake doesn't end a session that has a listing" with scenarios {
+  with_server(() => {
+    connect("a")
+    _ = send("a", listing_request(wedding))
+    expect send("a", "SAEM\n{"x".repeat(3000)}\nSAME 'a\nQUIT\n") == """
+      ERR unknown that isn't a command; try HELP
+      ERR unknown a line is at most 2048 bytes
+      ERR usage a quote is left open
+      OK bye
+
+      """
   })
 }

@@ -1,8 +1,13 @@
-// Handles one connection: it reads each request, and sends the reply.
+// Handles one connection: it reads each request, and sends the reply. Connections share nothing.
+import cores
 import net
 import tasks
-import server/listener
-import ./commands { Command }
+import server/listener { Connection }
+import ./commands
+import ./entries { Entry, Remark }
+import ./listing { Listing, max_files }
+import ./refusal { Refusal }
+import ./session { Session }
 
 const max_line_size = 2048
 
@@ -11,28 +16,93 @@ pub const options: listener.Options = listener.Options {
   read_timeout: 10m,
   shutdown_timeout: 4s,
   files_per_connection: 0,
-  limits: tasks.Limits { cpu: :per_slice(10s), memory: 1 << 20 },
+  memory_per_connection: 32 << 20,
+  limits: tasks.Limits { cpu: :per_slice(60s), memory: 512 << 20 },
 }
 
-pub fn handle_connection(edit connection: listener.Connection) {
+pub fn handle_connection(edit connection: Connection) {
   connection.send("OK camera clock renaming session; HELP lists the commands\n")
+  var session: Session? = none
   loop {
     connection.mark_idle()
-    line = connection.read_line(max_line_size)
-    if line.trim().is_empty() { continue }
-
-    command = commands.parse(line) catch refusal {
+    is_open = serve_request(edit connection, edit session) catch Refusal(refusal) {
       connection.send(refusal.reply())
 
-      // The client may be speaking some other protocol.
-      if refusal.code is :unknown { return }
-      continue
+      // A client that begins with nonsense may be speaking some other protocol. But once there's
+      // a listing, a typing mistake mustn't cost the photographer her clues.
+      refusal.code is not :unknown or session is not none
     }
 
-    match command {
-      :help => connection.send(commands.help)
-      :quit => return connection.send("OK bye\n")
+    if not is_open { return }
+  }
+}
+
+// Returns false if the client has quit.
+fn serve_request(edit connection: Connection, edit session: Session?) -> Bool {
+  line = read_line(edit connection)
+    else fail Refusal { code: :unknown, message: "a line is at most {max_line_size} bytes" }
+  if line.trim().is_empty() { return true }
+
+  match commands.parse(line) {
+    :help => connection.send(commands.help)
+    :quit => {
+      connection.send("OK bye\n")
+      return false
     }
+    :listing => {
+      (listed, unreadable) = read_listing(edit connection)
+      if session is not none {
+        fail Refusal { code: :state, message: "this session has its listing; connect again" }
+      }
+
+      (started, reply) =
+        cores.compute(() => start(listed, unreadable)) else fail listener.EndReason.aborted
+      session = started
+      connection.send(reply)
+    }
+  }
+
+  true
+}
+
+fn start(listed: [Entry], unreadable: [Remark]) -> (Session, Text) {
+  session = Session(Listing(listed, unreadable))
+  reply = session.introduce()
+  (session, reply)
+}
+
+// Reads up to END whatever is wrong, so that no line of a listing is ever taken for a command.
+fn read_listing(edit connection: Connection) -> (List<Entry>, List<Remark>) {
+  var listed = List<Entry>(), unreadable = List<Remark>(), number = 0, is_too_large = false
+  loop {
+    number += 1
+    line = read_line(edit connection)
+    if line is some(bytes) {
+      if bytes.trim().equals_no_case_ascii("END") { break }
+      if bytes.trim().is_empty() { continue }
+    }
+
+    if listed.size + unreadable.size == max_files {
+      is_too_large = true
+    } else if line is some(bytes) {
+      listed.push(entries.parse(number, bytes)) catch remark { unreadable.push(remark) }
+    } else {
+      unreadable.push(Remark { line: number, text: "it's over {max_line_size} bytes" })
+    }
+  }
+
+  if is_too_large {
+    fail Refusal { code: :limit, message: "a listing has at most {max_files.with_commas()} files" }
+  }
+
+  (listed, unreadable)
+}
+
+// Returns none for a line that's too long, and skips it.
+fn read_line(edit connection: Connection) -> List<u8>? {
+  connection.read_line(max_line_size) catch :too_long {
+    connection.skip_line()
+    return none
   }
 }
 
