@@ -1,0 +1,77 @@
+// A slow, plain account of what clues imply, and small weddings to try it on. It gives every
+// picture a moment, and shares no logic with the code that it checks.
+import ./clues { Clue }
+import ./helpers { listing_of }
+import ./listing { Listing }
+
+type Camera = Int where 0 <= it <= 2
+type HalfSeconds = Int where 0 <= it <= 24
+type Choice = Int where 0 <= it <= 7
+type Seconds = Int where 0 <= it <= 2
+
+pub data Shot { camera: Camera, at: HalfSeconds }
+pub data Hint { first: Choice, other: Choice, same_within: Seconds? }
+
+pub fn listing_from(shots: [Shot; 8]) -> Listing {
+  lines = List.filled_by(8, i => {
+    at = shots[i].at
+    "c{shots[i].camera} 10:00:{(at / 2).zero_pad(2)}.{at % 2 * 5} I_{i}.CR2"
+  })
+
+  listing_of(lines.map(line => line[..]))
+}
+
+pub fn clue_from(number: Int, hint: Hint) -> Clue {
+  Clue {
+    number,
+    first: hint.first,
+    relation: if hint.same_within is some(seconds) { :same(seconds * 1_000_000) } else { :before },
+    other: hint.other,
+  }
+}
+
+// `result[a][b]` is the most that moment b can be after moment a. The cameras' zeros come first.
+pub fn most_after(listed: Listing, given: [Clue]) -> List<List<Int?>> {
+  base = listed.cameras.size
+  size = base + listed.pictures.size
+  var most = List.filled(size, List<Int?>.filled(size, none))
+  for i, picture in listed.pictures {
+    tighten(edit most, picture.camera, base + i, picture.stamp + 999_999)
+    tighten(edit most, base + i, picture.camera, -picture.stamp)
+    for j in 0..=i {
+      if listed.pictures[j].camera == picture.camera { tighten(edit most, base + i, base + j, 0) }
+    }
+  }
+
+  for clue in given {
+    if clue.relation is :same(tolerance) {
+      tighten(edit most, base + clue.first, base + clue.other, tolerance)
+      tighten(edit most, base + clue.other, base + clue.first, tolerance)
+    } else {
+      tighten(edit most, base + clue.other, base + clue.first, -1)
+    }
+  }
+
+  for via in 0..size {
+    for a in 0..size {
+      for b in 0..size {
+        if most[a][via] is some(x) and most[via][b] is some(y) { tighten(edit most, a, b, x + y) }
+      }
+    }
+  }
+
+  most
+}
+
+fn tighten(edit most: List<List<Int?>>, a: Int, b: Int, value: Int) {
+  most[a][b] = min(most[a][b] else value, value)
+}
+
+pub fn is_consistent(listed: Listing, given: [Clue]) -> Bool {
+  most = most_after(listed, given)
+  for i, row in most {
+    if row[i] is some(gap) and gap < 0 { return false }
+  }
+
+  true
+}
