@@ -1,6 +1,7 @@
 // A slow, plain account of what clues imply, and small weddings to try it on. It gives every
 // picture a moment, and shares no logic with the code that it checks.
 import ./clues { Clue }
+import ./evidence { Evidence }
 import ./helpers { listing_of }
 import ./listing { Listing }
 
@@ -35,6 +36,7 @@ pub fn most_after(listed: Listing, given: [Clue]) -> List<List<Int?>> {
   base = listed.cameras.size
   size = base + listed.pictures.size
   var most = List.filled(size, List<Int?>.filled(size, none))
+  for i in 0..size { most[i][i] = 0 }
   for i, picture in listed.pictures {
     tighten(edit most, picture.camera, base + i, picture.stamp + 999_999)
     tighten(edit most, base + i, picture.camera, -picture.stamp)
@@ -74,4 +76,15 @@ pub fn is_consistent(listed: Listing, given: [Clue]) -> Bool {
   }
 
   true
+}
+
+// Gives each hint in turn, and passes over those that are refused.
+pub fn evidence_from(shots: [Shot; 8], hints: [Hint]) -> Evidence {
+  var known = Evidence(listing_from(shots))
+  for hint in hints {
+    clue = clue_from(0, hint)
+    _ = known.add(clue.first, clue.relation, clue.other) catch _ { continue }
+  }
+
+  known
 }

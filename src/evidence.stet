@@ -1,0 +1,51 @@
+// The clues that have been accepted for a listing, and what follows from them.
+import ./clues { Clue, Conflict, Relation }
+import ./limits { Range }
+import ./listing { Listing }
+import ./timeline
+
+pub type Evidence {
+  pub readonly listing: Frozen<Listing>,
+  pub readonly clues: List<Clue> = [],
+  pub readonly moments: Frozen<List<Int>>,  // a timeline that fits all the clues
+
+  // A number isn't used again, so that one that she has read never comes to mean another clue.
+  next_number: Int = 1,
+}
+
+pub fn Evidence.new(take listed: Listing) -> Evidence {
+  moments = timeline.estimate(listed, [])
+  Evidence { listing: Frozen.of(listed), moments: Frozen.of(moments) }
+}
+
+pub fn Evidence.add(edit self, first: Size, relation: Relation, other: Size) -> Clue
+    fails Conflict {
+  clue = Clue { number: @next_number, first, relation, other }
+  if clues.find_conflict(@listing.value, @clues, clue) is some(conflict) { fail conflict }
+
+  @clues.push(clue)
+  @moments = Frozen.of(timeline.estimate(@listing.value, @clues))
+  @next_number += 1
+  clue
+}
+
+// Returns false if there's no such clue.
+pub fn Evidence.forget(edit self, number: Int) -> Bool {
+  position = @clues.find_where(clue => clue.number == number) else return false
+  _ = @clues.remove(position)
+  @moments = Frozen.of(timeline.estimate(@listing.value, @clues))
+  true
+}
+
+// For each clock, how far behind the given camera's it may be. A clock that's behind read zero
+// later.
+pub fn Evidence.lags(self, camera: Size) -> List<Range> {
+  listed = @listing.value
+  known = clues.limits_of(listed, @clues)
+  limits.ranges(known, clues.moment_count(listed), camera, listed.cameras.size)
+}
+
+// The best guess at when a picture was taken, on the first camera's clock.
+pub fn Evidence.time_of(self, picture: Size) -> Int {
+  @moments.value[clues.moment_of(@listing.value, picture)]
+}
