@@ -1,29 +1,62 @@
 // Parses a line into a command. Its words are split and quoted as in a shell.
 import shlex
+import time
+import ./clues { Relation, Tolerance, usual_tolerance }
 import ./refusal { Refusal }
 
-pub type Command = help | quit | listing
+pub type Command = help | quit | listing | on_listing(Request)
 
-pub const help = """
-  help LISTING               start the listing: a line of CAMERA TIME PATH for each file, then END
-  help HELP                  show this
-  help QUIT                  end the session
-  OK
+// A command that needs a listing.
+pub type Request = clue(first: Text, relation: Relation, other: Text) | forget(Int) | clues | clocks
 
-  """
+table Verb | arguments: Str | purpose: Str {
+  listing  | ""             | "then a line of CAMERA TIME PATH for each file, and END"
+  same     | "A B [WITHIN]" | "A and B show the same moment, within 1s or as given"
+  before   | "A B"          | "A was taken before B"
+  after    | "A B"          | "A was taken after B"
+  forget   | "NUMBER"       | "take a clue back"
+  clues    | ""             | "show the clues so far"
+  clocks   | ""             | "show how wrong each clock may be"
+  help     | ""             | "show this"
+  quit     | ""             | "end the session"
+}
+
+fn Verb.usage(self) -> Text { "{@name.upper_ascii()} {@arguments}".trim() }
+
+pub fn help() -> List<Text> {
+  Verb.all.map(verb => "help {verb.usage().pad_end(22)}{verb.purpose}")
+}
 
 pub fn parse(line: [u8]) -> Command fails Refusal {
-  text = line.utf8() else fail unknown()
+  unknown = Refusal { code: :unknown, message: "that isn't a command; try HELP" }
+  text = line.utf8() else fail unknown
+  verb = Verb.from_name((text.words().first() else fail unknown).lower_ascii()) else fail unknown
   words = shlex.split(text) else fail Refusal { code: :usage, message: "a quote is left open" }
-  verb = (words.first() else fail unknown()).upper_ascii()
-  match (verb[..], words[1..]) {
-    ("HELP", _) => :help
-    ("QUIT", []) => :quit
-    ("LISTING", []) => :listing
-    else => fail unknown()
+  parse_arguments(verb, words[1..])
+    else fail Refusal { code: :usage, message: "expected {verb.usage()}" }
+}
+
+fn parse_arguments(verb: Verb, arguments: [Text]) -> Command? {
+  match (verb, arguments) {
+    (:help, _) => :help
+    (:quit, []) => :quit
+    (:listing, []) => :listing
+    else => :on_listing(try parse_request(verb, arguments))
   }
 }
 
-fn unknown() -> Refusal {
-  Refusal { code: :unknown, message: "that isn't a command; try HELP" }
+fn parse_request(verb: Verb, arguments: [Text]) -> Request? {
+  match (verb, arguments) {
+    (:same, [a, b]) => :clue(a, :same(usual_tolerance), b)
+    (:same, [a, b, within]) => :clue(a, :same(try Tolerance.of(try parse_length(within))), b)
+    (:before, [a, b]) => :clue(a, :before, b)
+    (:after, [a, b]) => :clue(b, :before, a)
+    (:forget, [number]) => :forget(try number.to_int())
+    (:clues, []) => :clues
+    (:clocks, []) => :clocks
+    else => none
+  }
 }
+
+// Reads a length of time such as 5s or 1h30m.
+fn parse_length(text: Str) -> Int? { (try time.parse_duration(text)).micros() }

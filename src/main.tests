@@ -1,4 +1,5 @@
 // These tests run the real main on a simulated network and clock.
+import tasks
 import server/scenarios { checkpoint, send_sigterm, wait, write_bytes }
 import ./helpers { dated }
 
@@ -32,7 +33,7 @@ const wedding: List<Str> = [
 test "the server greets, helps and says goodbye" with scenarios {
   with_server(() => {
     connect("a")
-    expect send("a", "\r\nhelp\r\n").ends_with("end the session\nOK\n")
+    expect send("a", "\r\nhelp\r\n").contains("help QUIT                  end the session\nOK ")
 
     reply = write_bytes("a", "QUIT\n", 1s)
     expect reply.bytes() == "OK bye\n" and reply.is_closed()
@@ -51,7 +52,7 @@ test "a session waits for hours, but not forever" with scenarios {
   with_server(() => {
     connect("a")
     wait(11h, jumps: 10)
-    expect send("a", "HELP\n").ends_with("OK\n")
+    expect send("a", "HELP\n").starts_with("help LISTING")
     wait(13h, jumps: 10)
     expect send("a", "") == "ERR closing the session was silent for too long\n"
   })
@@ -103,5 +104,20 @@ test "a typing mistake doesn't end a session that has a listing" with scenarios 
       OK bye
 
       """
+  })
+}
+
+test "clients that give opposite clues at once don't disturb each other" with scenarios {
+  with_server(() => {
+    for i in 0..2 {
+      connect("client-{i}")
+      expect send("client-{i}", "CLOCKS\n") == "ERR state send a LISTING first\n"
+      _ = send("client-{i}", listing_request(wedding))
+    }
+
+    given = ["BEFORE IMG_1 DSC_1\n", "AFTER IMG_1 DSC_1\n"]
+    replies = simulate(only: [], () => tasks.map_index(2, i => send("client-{i}", given[i])))
+    expect replies.all(reply => reply.ends_with("OK clue 1 accepted\n"))
+    expect send("client-1", "CLUES\n") == "clue 1 BEFORE z6/DSC_1.NEF r5/IMG_1.CR3\nOK 1 clue\n"
   })
 }

@@ -1,5 +1,10 @@
 // The wording of replies. Each line begins with a keyword, so that a program can pick lines out.
+import ./clues { Clue, Conflict, usual_tolerance }
+import ./evidence { Evidence }
+import ./limits { Range }
 import ./listing { Listing }
+import ./refusal { Refusal }
+import ./stamps { format_length, millisecond, second }
 
 pub fn ok(lines: [Text], summary: Str) -> Text {
   lines.map(line => "{line}\n").join("") + "OK {summary}\n"
@@ -17,4 +22,67 @@ pub fn cameras(listed: Listing) -> List<Text> {
 pub fn totals(listed: Listing) -> Text {
   file_count = listed.pictures.sum(picture => picture.files.size)
   "{pictures(listed.pictures.size)} in {file_count.with_noun("file", "files")}"
+}
+
+// After its number, the line is the command that would give the clue again.
+pub fn clue(listed: Listing, given: Clue) -> Text {
+  pair = "{listed.label(given.first)} {listed.label(given.other)}"
+  command = match given.relation {
+    :before => "BEFORE {pair}"
+    :same(tolerance) if tolerance == usual_tolerance => "SAME {pair}"
+    :same(tolerance) => "SAME {pair} {format_length(tolerance)}"
+  }
+
+  "clue {given.number} {command}"
+}
+
+pub fn conflict(listed: Listing, found: Conflict) -> Refusal {
+  gap = found.gap / millisecond * millisecond
+  how_late = if gap == 0 { "no earlier than" } else { "at least {format_length(gap)} after" }
+  reason = "because {listed.label(found.later)} was taken {how_late} {listed.label(found.earlier)}"
+
+  numbers = found.clues.map(each => "{each.number}").join(", ")
+  rivals = match found.clues.size {
+    0 => "the camera's own record"
+    1 => "clue {numbers}"
+    else => "clues {numbers}"
+  }
+
+  Refusal {
+    code: :conflict,
+    message: "that contradicts {rivals}",
+    details: found.clues.map(each => clue(listed, each)) + [reason],
+  }
+}
+
+// Each clock is compared with the first camera's, or else with the first one that a clue ties it
+// to.
+pub fn clocks(known: Evidence) -> List<Text> {
+  listed = known.listing.value
+  lags = List.filled_by(listed.cameras.size, camera => known.lags(camera))
+  List.filled_by(listed.cameras.size, camera => {
+    name = listed.camera_label(camera)
+    if camera == 0 { return "clock {name} is the reference" }
+
+    // How far the other clock lags behind this one is how far this one is ahead.
+    other = lags[camera][..camera].find_where(lag => lag.low is not none or lag.high is not none)
+      else return "clock {name} is unknown"
+    "clock {name} is {error(lags[camera][other])} from {listed.camera_label(other)}"
+  })
+}
+
+// The ends are rounded outward to whole seconds, so the range stays true.
+fn error(ahead: Range) -> Text {
+  low = ahead.low.map(micros => signed(micros.floor_div(second)))
+  high = ahead.high.map(micros => signed(micros.ceil_div(second)))
+  match (low, high) {
+    (some(from), some(to)) => "{from} to {to}"
+    (some(from), none) => "{from} or more"
+    (none, some(to)) => "{to} or less"
+    (none, none) => "any amount"
+  }
+}
+
+fn signed(seconds: Int) -> Text {
+  "{if seconds < 0 { "-" } else { "+" }}{format_length(seconds.abs() * second)}"
 }

@@ -1,6 +1,7 @@
 // Times, as cameras stamp them on pictures. Times and lengths of time are all in microseconds.
 import time
 
+pub const millisecond = 1000
 pub const second = 1_000_000
 
 // A clock's reading, counted from 1970. The years cover every date that a clock resets to.
@@ -15,4 +16,9 @@ pub fn parse(text: Str) -> Stamp? {
 
   date = try time.Date.parse(day.replace(":", "-"))
   Stamp.of((date.at(try time.TimeOfDay.parse(clock)) - Moment.epoch()).micros())
+}
+
+// Writes a length of time as in 1h2m3.5s.
+pub fn format_length(micros: Int) -> Text {
+  time.format_duration(Duration.checked_from_micros(micros) else panic("it's under 36,000 years"))
 }

@@ -3,10 +3,11 @@ import cores
 import net
 import tasks
 import server/listener { Connection }
-import ./commands
+import ./commands { Request }
 import ./entries { Entry, Remark }
 import ./listing { Listing, max_files }
 import ./refusal { Refusal }
+import ./replies
 import ./session { Session }
 
 const max_line_size = 2048
@@ -44,7 +45,7 @@ fn serve_request(edit connection: Connection, edit session: Session?) -> Bool {
   if line.trim().is_empty() { return true }
 
   match commands.parse(line) {
-    :help => connection.send(commands.help)
+    :help => connection.send(replies.ok(commands.help(), "A and B are files' paths or names"))
     :quit => {
       connection.send("OK bye\n")
       return false
@@ -60,6 +61,13 @@ fn serve_request(edit connection: Connection, edit session: Session?) -> Bool {
       session = started
       connection.send(reply)
     }
+    :on_listing(request) => {
+      current = session else fail Refusal { code: :state, message: "send a LISTING first" }
+      (changed, reply) =
+        cores.compute(() => run(current, request)) else fail listener.EndReason.aborted
+      session = changed
+      connection.send(reply)
+    }
   }
 
   true
@@ -68,6 +76,12 @@ fn serve_request(edit connection: Connection, edit session: Session?) -> Bool {
 fn start(listed: [Entry], unreadable: [Remark]) -> (Session, Text) {
   session = Session(Listing(listed, unreadable))
   reply = session.introduce()
+  (session, reply)
+}
+
+// A request works on a copy, which is cheap, so one that's refused leaves the session as it was.
+fn run(take session: Session, request: Request) -> (Session, Text) {
+  reply = session.run(request)
   (session, reply)
 }
 
