@@ -1,0 +1,142 @@
+// Chooses the pairs of pictures that are most worth asking about.
+//
+// Take two cameras, and call one picture's stamp less the other's the pair's gap. The first picture
+// came first if that gap is less than the second clock's lag. So the pairs whose gaps lie within
+// the lag's range are open, and an answer about one of them settles all those on one side of it.
+// The best question is the one with the median gap.
+import ./evidence { Evidence }
+import ./limits { Range }
+import ./listing { Listing }
+import ./stamps { second }
+
+// Stamps are only good to a second, and so is SAME. An answer about a gap that's this close to the
+// end of the range might not narrow it.
+const margin = 2 * second
+
+// Whichever way it's answered, it settles at least `settles` open pairs.
+pub data Question { first: Size, other: Size, settles: Int }
+
+// `questions` has at most one for each pair of cameras, best first.
+pub data Survey { open_pairs: Int = 0, questions: List<Question> = [] }
+
+// Some of one camera's pictures, in shooting order, and their stamps.
+data Roll { pictures: List<Size> = [], stamps: List<Int> = [] }
+
+// No question is about a picture in `skipped`.
+pub fn survey(known: Evidence, skipped: Set<Size>) -> Survey {
+  rolls = rolls_of(known.listing.value, Set())
+  askable = rolls_of(known.listing.value, skipped)
+  var found = Survey {}
+  for a in 0..rolls.size {
+    lags = known.lags(a)
+    for b in a + 1..rolls.size {
+      open = open_gaps(rolls[a].stamps, rolls[b].stamps, lags[b]) else continue
+      found.open_pairs += open.count
+      if best_question(open, askable[a], askable[b], skipped.size) is some(question) {
+        found.questions.push(question)
+      }
+    }
+  }
+
+  found.questions.sort_by(question => -question.settles)
+  found
+}
+
+fn rolls_of(listed: Listing, skipped: Set<Size>) -> List<Roll> {
+  var rolls = List.filled(listed.cameras.size, Roll {})
+  for position, picture in listed.pictures {
+    if skipped.has(position) { continue }
+    rolls[picture.camera].pictures.push(position)
+    rolls[picture.camera].stamps.push(picture.stamp)
+  }
+
+  rolls
+}
+
+// The open gaps between two cameras are the `count` from `low` to `high`, and `below` others are
+// lower. There can be hundreds of millions, so they're counted and never listed.
+data OpenGaps { firsts: [Int], others: [Int], low: Int, high: Int, below: Int, count: Int }
+
+// Returns none if there aren't any.
+fn open_gaps(firsts: [Int], others: [Int], lag: Range) -> OpenGaps? {
+  var low = firsts[0] - others[others.size - 1], high = firsts[firsts.size - 1] - others[0]
+  if lag.low is some(least) { low = max(low, least + margin + 1) }
+  if lag.high is some(most) { high = min(high, most - margin - 1) }
+
+  below = count_gaps(firsts, others, low - 1)
+  count = count_gaps(firsts, others, high) - below
+  if count > 0 { OpenGaps { firsts, others, low, high, below, count } } else { none }
+}
+
+// Counts the pairs whose gap is at most `limit`. Both lists are sorted.
+fn count_gaps(firsts: [Int], others: [Int], limit: Int) -> Int {
+  var count = 0, too_early = 0
+  for stamp in firsts {
+    while too_early < others.size and stamp - others[too_early] > limit { too_early += 1 }
+    count += others.size - too_early
+  }
+
+  count
+}
+
+fn OpenGaps.count_up_to(self, gap: Int) -> Int { count_gaps(@firsts, @others, gap) - @below }
+
+fn OpenGaps.settled_by(self, gap: Int) -> Int {
+  min(@count_up_to(gap), @count - @count_up_to(gap - 1))
+}
+
+fn OpenGaps.median(self) -> Int {
+  var low = @low, high = @high
+  while low < high {
+    middle = low + (high - low) / 2
+    if 2 * @count_up_to(middle) >= @count { high = middle } else { low = middle + 1 }
+  }
+
+  low
+}
+
+// If the median's pictures were skipped, the best that's left is the nearest on one side or other.
+fn best_question(open: OpenGaps, firsts: Roll, others: Roll, skip_count: Size) -> Question? {
+  median = open.median()
+  var lower = List<Pair>(), higher = List<Pair>()
+  for i, stamp in firsts.stamps {
+    split = others.stamps.partition_point(other => stamp - other > median)
+    for j in max(split - 1, 0)..min(split + 1, others.stamps.size) {
+      pair = Pair {
+        first: firsts.pictures[i],
+        other: others.pictures[j],
+        gap: stamp - others.stamps[j],
+      }
+
+      if not open.low <= pair.gap <= open.high { continue }
+
+      edit side = if j == split { lower } else { higher }
+      keep_nearest(edit side, pair, median)
+    }
+  }
+
+  [lower, higher]
+    .filter_map(ties => {
+      pair = try pick(ties, skip_count)
+      Question { first: pair.first, other: pair.other, settles: open.settled_by(pair.gap) }
+    })
+    .max_by(question => question.settles)
+}
+
+data Pair { first: Size, other: Size, gap: Int }
+
+fn keep_nearest(edit ties: List<Pair>, pair: Pair, median: Int) {
+  if ties.first() is some(best) {
+    if (pair.gap - median).abs() > (best.gap - median).abs() { return }
+    if pair.gap != best.gap { ties.clear() }
+  }
+
+  ties.push(pair)
+}
+
+// Equally good pairs are spread over the day. Start in the middle, and jump after each skip, since
+// a scene that she couldn't judge once won't be easier a frame later.
+fn pick(ties: [Pair], skip_count: Size) -> Pair? {
+  percent = (50 + 19 * skip_count) % 100
+  ties.get(ties.size * percent / 100)
+}
