@@ -7,21 +7,34 @@ import ./refusal { Refusal }
 pub type Command = help | quit | listing | on_listing(Request)
 
 // A command that needs a listing.
-pub type Request = clue(first: Text, relation: Relation, other: Text) | forget(Int) | clues | clocks
+pub type Request =
+  | clue(first: Text, relation: Relation, other: Text)
+  | answer(Answer)
+  | ask
+  | forget(Int)
+  | clues
+  | clocks
 
-table Verb | arguments: Str | purpose: Str {
-  listing  | ""             | "then a line of CAMERA TIME PATH for each file, and END"
-  same     | "A B [WITHIN]" | "A and B show the same moment, within 1s or as given"
-  before   | "A B"          | "A was taken before B"
-  after    | "A B"          | "A was taken after B"
-  forget   | "NUMBER"       | "take a clue back"
-  clues    | ""             | "show the clues so far"
-  clocks   | ""             | "show how wrong each clock may be"
-  help     | ""             | "show this"
-  quit     | ""             | "end the session"
+// A reply to the first question that the server asked.
+pub type Answer = same | before | after | skip
+
+table Verb | arguments: Str   | purpose: Str {
+  listing  | ""               | "then a line of CAMERA TIME PATH for each file, and END"
+  same     | "[A B [WITHIN]]" | "A and B show the same moment, within 1s or as given"
+  before   | "[A B]"          | "A was taken before B"
+  after    | "[A B]"          | "A was taken after B"
+  ask      | ""               | "show the best questions"
+  skip     | ""               | "never ask about the first question's two pictures"
+  forget   | "NUMBER"         | "take a clue back"
+  clues    | ""               | "show the clues so far"
+  clocks   | ""               | "show how wrong each clock may be"
+  help     | ""               | "show this"
+  quit     | ""               | "end the session"
 }
 
 fn Verb.usage(self) -> Text { "{@name.upper_ascii()} {@arguments}".trim() }
+
+pub const help_summary = "A and B are paths or names; leave them out to answer the first question"
 
 pub fn help() -> List<Text> {
   Verb.all.map(verb => "help {verb.usage().pad_end(22)}{verb.purpose}")
@@ -51,6 +64,11 @@ fn parse_request(verb: Verb, arguments: [Text]) -> Request? {
     (:same, [a, b, within]) => :clue(a, :same(try Tolerance.of(try parse_length(within))), b)
     (:before, [a, b]) => :clue(a, :before, b)
     (:after, [a, b]) => :clue(b, :before, a)
+    (:same, []) => :answer(:same)
+    (:before, []) => :answer(:before)
+    (:after, []) => :answer(:after)
+    (:skip, []) => :answer(:skip)
+    (:ask, []) => :ask
     (:forget, [number]) => :forget(try number.to_int())
     (:clues, []) => :clues
     (:clocks, []) => :clocks

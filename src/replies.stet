@@ -3,6 +3,7 @@ import ./clues { Clue, Conflict, usual_tolerance }
 import ./evidence { Evidence }
 import ./limits { Range }
 import ./listing { Listing }
+import ./questions { Survey }
 import ./refusal { Refusal }
 import ./stamps { format_length, millisecond, second }
 
@@ -85,4 +86,19 @@ fn error(ahead: Range) -> Text {
 
 fn signed(seconds: Int) -> Text {
   "{if seconds < 0 { "-" } else { "+" }}{format_length(seconds.abs() * second)}"
+}
+
+pub fn doubt(found: Survey) -> Text {
+  if found.open_pairs == 0 {
+    return "doubt none, except between pictures a few seconds apart"
+  }
+
+  "doubt {found.open_pairs.with_noun("pair", "pairs")} of pictures could be in either order"
+}
+
+pub fn survey(listed: Listing, found: Survey, max_questions: Size) -> List<Text> {
+  [doubt(found)] + found.questions.first_items(max_questions).map(asked => {
+    pair = "{listed.label(asked.first)} {listed.label(asked.other)}"
+    "ask {pair} BEFORE, AFTER, SAME or SKIP? (settles at least {asked.settles.with_commas()})"
+  })
 }

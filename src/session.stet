@@ -1,24 +1,33 @@
 // What a session knows once it has a listing, and how each request changes that. Nothing here waits
 // or touches the network.
-import ./clues { Relation }
-import ./commands { Request }
+import ./clues { Relation, usual_tolerance }
+import ./commands { Answer, Request }
 import ./evidence { Evidence }
 import ./listing { Listing }
+import ./questions { Survey }
 import ./refusal { Refusal }
 import ./replies
 
 const max_clues = 1000
+const max_questions_shown = 3
 
-pub type Session { evidence: Evidence }
+pub type Session { evidence: Evidence, skipped: Set<Size> = Set() }
 
 pub fn Session.new(take listed: Listing) -> Session { Session { evidence: Evidence(listed) } }
 
 fn Session.listing(self) -> read Listing { @evidence.listing.value }
 
+fn Session.survey(self) -> Survey { questions.survey(@evidence, @skipped) }
+
+// What's in doubt, and the next question.
+fn Session.prompt(self) -> List<Text> { replies.survey(@listing(), @survey(), 1) }
+
+fn Session.progress(self) -> List<Text> { replies.clocks(@evidence) + @prompt() }
+
 // The reply to the listing.
 pub fn Session.introduce(self) -> Text {
   lines = replies.cameras(@listing()) + listing.describe("note", @listing().notes)
-  replies.ok(lines, replies.totals(@listing()))
+  replies.ok(lines + @prompt(), replies.totals(@listing()))
 }
 
 // Returns the reply.
@@ -26,6 +35,11 @@ pub fn Session.run(edit self, request: Request) -> Text fails Refusal {
   match request {
     :clue(first, relation, other) =>
       @add_clue(@listing().find(first), relation, @listing().find(other))
+    :answer(answer) => @answer(answer)
+    :ask => replies.ok(
+      replies.survey(@listing(), @survey(), max_questions_shown),
+      "give a clue, or use NAME",
+    )
     :forget(number) => @forget(number)
     :clues => replies.ok(
       @evidence.clues.map(clue => replies.clue(@listing(), clue)),
@@ -48,7 +62,21 @@ fn Session.add_clue(edit self, first: Size, relation: Relation, other: Size) -> 
     fail replies.conflict(@listing(), conflict)
   }
 
-  replies.ok(replies.clocks(@evidence), "clue {clue.number} accepted")
+  replies.ok(@progress(), "clue {clue.number} accepted")
+}
+
+fn Session.answer(edit self, answer: Answer) -> Text fails Refusal {
+  asked = @survey().questions.first()
+    else fail Refusal { code: :state, message: "there's no question to answer" }
+  match answer {
+    :same => @add_clue(asked.first, :same(usual_tolerance), asked.other)
+    :before => @add_clue(asked.first, :before, asked.other)
+    :after => @add_clue(asked.other, :before, asked.first)
+    :skip => {
+      @skipped.extend([asked.first, asked.other])
+      replies.ok(@prompt(), "skipped")
+    }
+  }
 }
 
 fn Session.forget(edit self, number: Int) -> Text fails Refusal {
@@ -56,5 +84,5 @@ fn Session.forget(edit self, number: Int) -> Text fails Refusal {
     fail Refusal { code: :clue, message: "there's no clue {number}" }
   }
 
-  replies.ok(replies.clocks(@evidence), "clue {number} forgotten")
+  replies.ok(@progress(), "clue {number} forgotten")
 }

@@ -45,7 +45,7 @@ fn serve_request(edit connection: Connection, edit session: Session?) -> Bool {
   if line.trim().is_empty() { return true }
 
   match commands.parse(line) {
-    :help => connection.send(replies.ok(commands.help(), "A and B are files' paths or names"))
+    :help => connection.send(replies.ok(commands.help(), commands.help_summary))
     :quit => {
       connection.send("OK bye\n")
       return false
