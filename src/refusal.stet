@@ -1,7 +1,7 @@
 // Why a request was refused. A refused request changes nothing.
 
 // The word after ERR, for programs to test.
-pub type Code = unknown | usage | state | limit | listing | picture | clue | conflict
+pub type Code = unknown | usage | state | limit | listing | picture | clue | conflict | taken
 
 pub data Refusal { code: Code, message: Text, details: List<Text> = [] }
 

@@ -1,0 +1,80 @@
+// Numbers the pictures in the order of the timeline, and divides them into parts at long pauses.
+import shlex
+import ./evidence { Evidence }
+import ./files { File, key }
+import ./listing { Listing }
+import ./refusal { Refusal }
+
+const max_prefix_size = 64
+const reserved_in_names = ascii_set("./\\:*?\"<>|")
+
+pub type Prefix = Text where is_prefix(it)
+pub type Pause = Int where it > 0
+
+// A picture's place in the sequence. Parts are numbered from 1.
+pub data Slot { picture: Size, time: Int, part: Int, base: Text }
+
+pub type Plan { pub readonly slots: List<Slot> }
+
+// A prefix has to suit every common disk, and mustn't look like an option to a command.
+fn is_prefix(text: Str) -> Bool {
+  1 <= text.size <= max_prefix_size
+    and text.find_in(reserved_in_names) is none
+    and not files.has_unsafe_character(text)
+    and not text.starts_with("-")
+    and text.trim() == text
+}
+
+// A base name is PREFIX-PART-NUMBER. The numbers run on through the parts, and have equal widths,
+// so that the names sort in the order that the pictures were taken.
+pub fn Plan.new(known: Evidence, prefix: Prefix, pause: Pause) -> Plan fails Refusal {
+  order = chronological(known)
+  times = order.map(picture => known.time_of(picture))
+  parts = divide(times, pause)
+  part_width = max("{parts[parts.size - 1]}".size, 2)
+  number_width = max("{order.size}".size, 4)
+  slots = List.filled_by(order.size, i => Slot {
+    picture: order[i],
+    time: times[i],
+    part: parts[i],
+    base: "{prefix}-{parts[i].zero_pad(part_width)}-{(i + 1).zero_pad(number_width)}",
+  })
+
+  if find_taken(known.listing.value, slots) is some(file) {
+    fail Refusal {
+      code: :taken,
+      message: "{shlex.quote(file.path())} already has one of these names; choose another prefix",
+    }
+  }
+
+  Plan { slots }
+}
+
+// The sort is stable, which keeps a burst in its shooting order.
+fn chronological(known: Evidence) -> List<Size> {
+  List<Size>
+    .filled_by(known.listing.pictures.size, i => i)
+    .sorted_by(picture => known.time_of(picture))
+}
+
+// Returns the part that each time falls in.
+fn divide(times: [Int], pause: Pause) -> List<Int> {
+  var parts = List<Int>(), part = 1
+  for i, time in times {
+    if i > 0 and time - times[i - 1] >= pause { part += 1 }
+    parts.push(part)
+  }
+
+  parts
+}
+
+// If no new name is in use, the renames are safe in any order, and so is stopping halfway. Stems
+// are compared, and not paths, so that a stray can't turn into some picture's companion either.
+fn find_taken(listed: Listing, slots: [Slot]) -> File? {
+  bases = Set.of(slots.map(slot => key(slot.base)))
+  for picture in listed.pictures {
+    if picture.files.first_where(file => bases.has(key(file.stem))) is some(file) { return file }
+  }
+
+  listed.strays.first_where(file => bases.has(key(file.stem)))
+}
