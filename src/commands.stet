@@ -2,7 +2,11 @@
 import shlex
 import time
 import ./clues { Relation, Tolerance, usual_tolerance }
+import ./naming { Pause, Prefix }
 import ./refusal { Refusal }
+import ./stamps { second }
+
+const usual_pause = 20 * 60 * second
 
 pub type Command = help | quit | listing | on_listing(Request)
 
@@ -14,6 +18,8 @@ pub type Request =
   | forget(Int)
   | clues
   | clocks
+  | name(Prefix, Pause)
+  | preview(part: Int?)
 
 // A reply to the first question that the server asked.
 pub type Answer = same | before | after | skip
@@ -28,6 +34,8 @@ table Verb | arguments: Str   | purpose: Str {
   forget   | "NUMBER"         | "take a clue back"
   clues    | ""               | "show the clues so far"
   clocks   | ""               | "show how wrong each clock may be"
+  name     | "PREFIX [PAUSE]" | "preview names, with a new part after 20m or as given"
+  preview  | "[PART]"         | "show every picture's new name"
   help     | ""               | "show this"
   quit     | ""               | "end the session"
 }
@@ -72,8 +80,16 @@ fn parse_request(verb: Verb, arguments: [Text]) -> Request? {
     (:forget, [number]) => :forget(try number.to_int())
     (:clues, []) => :clues
     (:clocks, []) => :clocks
+    (:name, [prefix]) => :name(parse_prefix(prefix), usual_pause)
+    (:name, [prefix, pause]) => :name(parse_prefix(prefix), try Pause.of(try parse_length(pause)))
+    (:preview, []) => :preview(none)
+    (:preview, [part]) => :preview(try part.to_int())
     else => none
   }
+}
+
+fn parse_prefix(text: Str) -> Prefix {
+  Prefix.of(text) else fail Refusal { code: :usage, message: naming.prefix_rule }
 }
 
 // Reads a length of time such as 5s or 1h30m.

@@ -15,3 +15,9 @@ test "no line causes a panic" (verb: Verb, rest: List<u8>) {
   _ = parse(rest) catch _ { Command.help }
   _ = parse(concat([verb.name, " ", rest])) catch _ { Command.help }
 }
+
+test "NAME needs a usable prefix and a positive pause" {
+  expect parse("NAME 'Ann & Bo'") == :on_listing(:name("Ann & Bo", 1200 * second))
+  expect parse("NAME w 1h") == :on_listing(:name("w", 3600 * second))
+  expect parse(each("NAME", "NAME a/b", "NAME w 0s", "NAME w 5")) fails Refusal { code: :usage, .. }
+}

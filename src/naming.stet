@@ -8,6 +8,9 @@ import ./refusal { Refusal }
 const max_prefix_size = 64
 const reserved_in_names = ascii_set("./\\:*?\"<>|")
 
+pub const prefix_rule = "a prefix is 1 to {max_prefix_size} bytes, doesn't begin with -,"
+  + " and has none of . / \\ : * ? \" < > |"
+
 pub type Prefix = Text where is_prefix(it)
 pub type Pause = Int where it > 0
 
@@ -49,6 +52,8 @@ pub fn Plan.new(known: Evidence, prefix: Prefix, pause: Pause) -> Plan fails Ref
 
   Plan { slots }
 }
+
+pub fn Plan.part_count(self) -> Int { @slots[@slots.size - 1].part }
 
 // The sort is stable, which keeps a burst in its shooting order.
 fn chronological(known: Evidence) -> List<Size> {

@@ -1,8 +1,10 @@
 // The wording of replies. Each line begins with a keyword, so that a program can pick lines out.
+import shlex
 import ./clues { Clue, Conflict, usual_tolerance }
 import ./evidence { Evidence }
 import ./limits { Range }
 import ./listing { Listing }
+import ./naming { Plan, Slot }
 import ./questions { Survey }
 import ./refusal { Refusal }
 import ./stamps { format_length, millisecond, second }
@@ -101,4 +103,43 @@ pub fn survey(listed: Listing, found: Survey, max_questions: Size) -> List<Text>
     pair = "{listed.label(asked.first)} {listed.label(asked.other)}"
     "ask {pair} BEFORE, AFTER, SAME or SKIP? (settles at least {asked.settles.with_commas()})"
   })
+}
+
+pub fn plan_totals(plan: Plan) -> Text {
+  "{pictures(plan.slots.size)} in {plan.part_count().with_noun("part", "parts")}"
+}
+
+// Each part, with the pictures on either side of its pauses.
+pub fn outline(listed: Listing, plan: Plan) -> List<Text> {
+  var lines = List<Text>()
+  for part in plan.slots.chunks_by(slot => slot.part) {
+    lines.push(part_heading(part))
+    lines.push(name(listed, part[0]))
+    if part.size > 2 { lines.push("more {pictures(part.size - 2)}") }
+    if part.size > 1 { lines.push(name(listed, part[part.size - 1])) }
+  }
+
+  lines
+}
+
+// Every picture, or those of one part.
+pub fn preview(listed: Listing, plan: Plan, only: Int?) -> List<Text> {
+  var lines = List<Text>()
+  for part in plan.slots.chunks_by(slot => slot.part) {
+    if only is some(number) and number != part[0].part { continue }
+    lines.push(part_heading(part))
+    for slot in part { lines.push(name(listed, slot)) }
+  }
+
+  lines
+}
+
+fn part_heading(part: [Slot]) -> Text {
+  length = (part[part.size - 1].time - part[0].time).ceil_div(second) * second
+  "part {part[0].part} has {pictures(part.size)} over {format_length(length)}"
+}
+
+fn name(listed: Listing, slot: Slot) -> Text {
+  paths = listed.pictures[slot.picture].files.map(file => shlex.quote(file.path())).join(" ")
+  "name {shlex.quote(slot.base)} {stamps.format(slot.time)} {paths}"
 }

@@ -4,6 +4,7 @@ import ./clues { Relation, usual_tolerance }
 import ./commands { Answer, Request }
 import ./evidence { Evidence }
 import ./listing { Listing }
+import ./naming { Pause, Plan, Prefix }
 import ./questions { Survey }
 import ./refusal { Refusal }
 import ./replies
@@ -11,7 +12,14 @@ import ./replies
 const max_clues = 1000
 const max_questions_shown = 3
 
-pub type Session { evidence: Evidence, skipped: Set<Size> = Set() }
+pub type Session {
+  evidence: Evidence,
+  skipped: Set<Size> = Set(),
+
+  // The names that were last previewed. While there are any, the session is in naming mode. A
+  // change to the clues ends it, so that stale names can't be confirmed.
+  plan: Frozen<Plan>? = none,
+}
 
 pub fn Session.new(take listed: Listing) -> Session { Session { evidence: Evidence(listed) } }
 
@@ -46,6 +54,8 @@ pub fn Session.run(edit self, request: Request) -> Text fails Refusal {
       @evidence.clues.size.with_noun("clue", "clues"),
     )
     :clocks => replies.ok(replies.clocks(@evidence), "each range is certain if the clues are true")
+    :name(prefix, pause) => @name(prefix, pause)
+    :preview(part) => @preview(part)
   }
 }
 
@@ -62,6 +72,7 @@ fn Session.add_clue(edit self, first: Size, relation: Relation, other: Size) -> 
     fail replies.conflict(@listing(), conflict)
   }
 
+  @plan = none
   replies.ok(@progress(), "clue {clue.number} accepted")
 }
 
@@ -84,5 +95,28 @@ fn Session.forget(edit self, number: Int) -> Text fails Refusal {
     fail Refusal { code: :clue, message: "there's no clue {number}" }
   }
 
+  @plan = none
   replies.ok(@progress(), "clue {number} forgotten")
+}
+
+fn Session.name(edit self, prefix: Prefix, pause: Pause) -> Text fails Refusal {
+  plan = Plan(@evidence, prefix, pause)
+  lines = replies.outline(@listing(), plan) + [replies.doubt(@survey())]
+  reply = replies.ok(lines, "{replies.plan_totals(plan)}; PREVIEW shows them all, CONFIRM accepts")
+  @plan = Frozen.of(plan)
+  reply
+}
+
+fn Session.previewed(self) -> read Plan fails Refusal {
+  if @plan is some(plan) { return plan.value }
+  fail Refusal { code: :state, message: "use NAME first, and again after any change to the clues" }
+}
+
+fn Session.preview(self, part: Int?) -> Text fails Refusal {
+  plan = @previewed()
+  if part is some(number) and not 1 <= number <= plan.part_count() {
+    fail Refusal { code: :usage, message: "there's no part {number}" }
+  }
+
+  replies.ok(replies.preview(@listing(), plan, part), replies.plan_totals(plan))
 }

@@ -95,3 +95,39 @@ test "once the clocks are known, there's nothing to ask" {
   expect session.say("SAME z1 p1")
     .ends_with("doubt none, except between pictures a few seconds apart\nOK clue 2 accepted\n")
 }
+
+fn solved() -> Session {
+  var session = wedding()
+  for line in ["SAME r2 z2", "SAME z1 p1"] { _ = session.say(line) }
+  session
+}
+
+test "naming mode outlines the parts, and shows any of them in full" {
+  var session = solved()
+  expect session.say("NAME w") == """
+    part 1 has 5 pictures over 5m0s
+    name w-01-0001 2026-06-13T14:00:00 r1.CR3 r1.JPG
+    more 3 pictures
+    name w-01-0005 2026-06-13T14:05:00 z2.NEF
+    part 2 has 1 picture over 0s
+    name w-02-0006 2026-06-13T17:00:00 r3.CR3
+    doubt none, except between pictures a few seconds apart
+    OK 6 pictures in 2 parts; PREVIEW shows them all, CONFIRM accepts
+
+    """
+  expect session.lines("PREVIEW", "name").size == 6
+  expect session.lines("PREVIEW 1", "name")[2] == "name w-01-0003 2026-06-13T14:02:00 p1.HEIC"
+  expect session.lines("PREVIEW 2", "name").size == 1
+  expect session.say("PREVIEW 3") == "ERR usage there's no part 3\n"
+  expect session.lines("NAME w 2m", "part").size == 4
+}
+
+test "a change to the clues ends naming mode, and a refused one doesn't" {
+  var session = solved()
+  expect session.say("PREVIEW").starts_with("ERR state")
+  _ = session.say("NAME w")
+  expect session.say("BEFORE r3 z1").contains("ERR conflict")
+  expect session.say("PREVIEW").starts_with("part 1")
+  _ = session.say(each("BEFORE p1 z1", "FORGET 1"))
+  expect session.say("PREVIEW").starts_with("ERR state")
+}

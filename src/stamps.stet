@@ -22,3 +22,10 @@ pub fn parse(text: Str) -> Stamp? {
 pub fn format_length(micros: Int) -> Text {
   time.format_duration(Duration.checked_from_micros(micros) else panic("it's under 36,000 years"))
 }
+
+// Writes a corrected time, to the second. Clues between absurd clocks can put one beyond any date.
+pub fn format(micros: Int) -> Text {
+  seconds = micros.floor_div(second)
+  if not time.min_millis <= seconds * 1000 <= time.max_millis { return "out-of-range" }
+  time.format(Moment.from_seconds(seconds)).trim_suffix(".000Z")
+}

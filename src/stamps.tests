@@ -19,3 +19,8 @@ test "a stamp that's incomplete, zoned or out of range is refused" {
     )
   ) is none
 }
+
+test "a corrected time is written to the second" {
+  expect format(62_250_000) == "1970-01-01T00:01:02" and format(-1) == "1969-12-31T23:59:59"
+  expect format(-2000 * 366 * 86_400 * second) == "out-of-range"
+}
