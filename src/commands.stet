@@ -20,6 +20,7 @@ pub type Request =
   | clocks
   | name(Prefix, Pause)
   | preview(part: Int?)
+  | confirm
 
 // A reply to the first question that the server asked.
 pub type Answer = same | before | after | skip
@@ -36,6 +37,7 @@ table Verb | arguments: Str   | purpose: Str {
   clocks   | ""               | "show how wrong each clock may be"
   name     | "PREFIX [PAUSE]" | "preview names, with a new part after 20m or as given"
   preview  | "[PART]"         | "show every picture's new name"
+  confirm  | ""               | "get the rename list and its reverse"
   help     | ""               | "show this"
   quit     | ""               | "end the session"
 }
@@ -82,6 +84,7 @@ fn parse_request(verb: Verb, arguments: [Text]) -> Request? {
     (:clocks, []) => :clocks
     (:name, [prefix]) => :name(parse_prefix(prefix), usual_pause)
     (:name, [prefix, pause]) => :name(parse_prefix(prefix), try Pause.of(try parse_length(pause)))
+    (:confirm, []) => :confirm
     (:preview, []) => :preview(none)
     (:preview, [part]) => :preview(try part.to_int())
     else => none

@@ -121,3 +121,29 @@ test "clients that give opposite clues at once don't disturb each other" with sc
     expect send("client-1", "CLUES\n") == "clue 1 BEFORE z6/DSC_1.NEF r5/IMG_1.CR3\nOK 1 clue\n"
   })
 }
+
+test "a whole session ends with the rename list and its reverse" with scenarios {
+  with_server(() => {
+    connect("a")
+    reply = send("a", listing_request(wedding) + "SAME IMG_2 DSC_2 0s\nNAME w\nCONFIRM\n")
+    expect reply.ends_with("""
+      CONFIRM accepts
+      rename r5/IMG_1.CR3 r5/w-01-0001.CR3
+      rename r5/IMG_1.JPG r5/w-01-0001.JPG
+      rename r5/IMG_1.xmp r5/w-01-0001.xmp
+      rename z6/DSC_1.NEF z6/w-01-0002.NEF
+      rename r5/IMG_2.CR3 r5/w-01-0003.CR3
+      rename z6/DSC_2.NEF z6/w-01-0004.NEF
+      rename r5/IMG_3.CR3 r5/w-02-0005.CR3
+      reverse r5/w-02-0005.CR3 r5/IMG_3.CR3
+      reverse z6/w-01-0004.NEF z6/DSC_2.NEF
+      reverse r5/w-01-0003.CR3 r5/IMG_2.CR3
+      reverse z6/w-01-0002.NEF z6/DSC_1.NEF
+      reverse r5/w-01-0001.xmp r5/IMG_1.xmp
+      reverse r5/w-01-0001.JPG r5/IMG_1.JPG
+      reverse r5/w-01-0001.CR3 r5/IMG_1.CR3
+      OK 7 files to rename
+
+      """)
+  })
+}

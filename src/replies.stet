@@ -7,6 +7,7 @@ import ./listing { Listing }
 import ./naming { Plan, Slot }
 import ./questions { Survey }
 import ./refusal { Refusal }
+import ./renames { Rename }
 import ./stamps { format_length, millisecond, second }
 
 pub fn ok(lines: [Text], summary: Str) -> Text {
@@ -142,4 +143,8 @@ fn part_heading(part: [Slot]) -> Text {
 fn name(listed: Listing, slot: Slot) -> Text {
   paths = listed.pictures[slot.picture].files.map(file => shlex.quote(file.path())).join(" ")
   "name {shlex.quote(slot.base)} {stamps.format(slot.time)} {paths}"
+}
+
+pub fn rename_list(keyword: Str, list: [Rename]) -> List<Text> {
+  list.map(each => "{keyword} {shlex.quote(each.from.path())} {shlex.quote(each.to.path())}")
 }

@@ -7,6 +7,7 @@ import ./listing { Listing }
 import ./naming { Pause, Plan, Prefix }
 import ./questions { Survey }
 import ./refusal { Refusal }
+import ./renames
 import ./replies
 
 const max_clues = 1000
@@ -56,6 +57,7 @@ pub fn Session.run(edit self, request: Request) -> Text fails Refusal {
     :clocks => replies.ok(replies.clocks(@evidence), "each range is certain if the clues are true")
     :name(prefix, pause) => @name(prefix, pause)
     :preview(part) => @preview(part)
+    :confirm => @confirm()
   }
 }
 
@@ -119,4 +121,12 @@ fn Session.preview(self, part: Int?) -> Text fails Refusal {
   }
 
   replies.ok(replies.preview(@listing(), plan, part), replies.plan_totals(plan))
+}
+
+// The session carries on, so a client that lost the lists can ask again.
+fn Session.confirm(self) -> Text fails Refusal {
+  forward = renames.forward(@listing(), @previewed())
+  lines = replies.rename_list("rename", forward)
+    + replies.rename_list("reverse", renames.backward(forward))
+  replies.ok(lines, "{forward.size.with_noun("file", "files")} to rename")
 }

@@ -131,3 +131,13 @@ test "a change to the clues ends naming mode, and a refused one doesn't" {
   _ = session.say(each("BEFORE p1 z1", "FORGET 1"))
   expect session.say("PREVIEW").starts_with("ERR state")
 }
+
+test "only names that were previewed can be confirmed" {
+  var session = solved()
+  expect session.say("CONFIRM").starts_with("ERR state")
+  for line in ["NAME v", "NAME w 1m"] { _ = session.say(line) }
+  expect session.lines("CONFIRM", "rename").last() == "rename r3.CR3 w-04-0006.CR3"
+  expect session.say("CONFIRM") == session.say("CONFIRM")
+  _ = session.say(each("BEFORE p1 z1", "FORGET 1"))
+  expect session.say("CONFIRM").starts_with("ERR state")
+}

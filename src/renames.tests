@@ -1,0 +1,58 @@
+import ./evidence { Evidence }
+import ./helpers { entries_of, listing_of }
+
+// Names that are likely to clash with each other, and with the new ones.
+const folders = ["", "x/"]
+const stems = ["a", "A", "b", "w-01-0002"]
+const suffixes = [".CR2", ".jpg", ".xmp", ".CR2.xmp"]
+
+type Two = Int where 0 <= it <= 1
+type Four = Int where 0 <= it <= 3
+data Line { camera: Two, minute: Two, folder: Two, stem: Four, suffix: Four }
+
+fn Line.path(self) -> Text { "{folders[@folder]}{stems[@stem]}{suffixes[@suffix]}" }
+
+// Carries out renames on a disk that ignores case. Each file's contents are its first path.
+fn apply(edit disk: Map<Text, Text>, renames: [Rename]) {
+  for rename in renames {
+    contents = disk.swap_remove(rename.from.path().lower_ascii()) else panic("no such file")
+    expect not disk.has(rename.to.path().lower_ascii())
+    disk[rename.to.path().lower_ascii()] = contents
+  }
+}
+
+test "renaming loses no file, and the reverse list restores every name" (lines: [Line; 4]) {
+  texts = lines.map(line => "c{line.camera} 10:0{line.minute}:00 {line.path()}")
+  listed = Listing(entries_of(texts.map(text => text[..])), []) catch _ { return }
+  plan = Plan(Evidence(listed), "w", 3600_000_000) catch _ { return }
+  original = Map.of(lines, line => (line.path().lower_ascii(), line.path()))
+
+  var disk = copy original
+  renames = forward(listed, plan)
+  apply(edit disk, renames)
+  expect renames.size + listed.strays.size == lines.size
+
+  for slot in plan.slots {
+    bearers = disk.filter_map((path, contents) => if path.contains(slot.base) {
+      "{contents}"
+    } else {
+      none
+    })
+
+    expect bearers.sorted() == listed.pictures[slot.picture].files.map(file => file.path()).sorted()
+  }
+
+  apply(edit disk, backward(renames))
+  expect disk == original
+}
+
+fn rename(from: Str, to: Str) -> Rename { Rename { from: files.parse(from), to: files.parse(to) } }
+
+test "the check rejects a rename onto any other file" {
+  listed = listing_of(["a 10:00:00 a.JPG", "a 10:00:01 b.JPG", "- - stray.txt"])
+  expect is_safe(listed, [rename("a.JPG", "1.JPG"), rename("b.JPG", "2.JPG")])
+  expect not is_safe(listed, [
+    rename("a.JPG", each("2.jpg", "B.JPG", "stray.txt")),
+    rename("b.JPG", "2.JPG"),
+  ])
+}
