@@ -100,6 +100,9 @@ pub fn Listing.find(self, name: Str) -> Size fails Refusal {
   }
 }
 
+// This leaves out the strays.
+pub fn Listing.file_count(self) -> Int { @pictures.sum(picture => picture.files.size) }
+
 // How a picture is shown, in a form that a command accepts.
 pub fn Listing.label(self, picture: Size) -> Text {
   shlex.quote(@pictures[picture].files[0].path())

@@ -48,10 +48,12 @@ test "a stranger's protocol closes the connection" with scenarios {
   })
 }
 
-test "a session waits for hours, but not forever" with scenarios {
+test "only a session with a listing waits for hours, and not forever" with scenarios {
   with_server(() => {
-    connect("a")
+    for name in ["a", "b"] { connect(name) }
+    _ = send("a", listing_request(wedding))
     wait(11h, jumps: 10)
+    expect send("b", "") == "ERR closing the session was silent for too long\n"
     expect send("a", "HELP\n").starts_with("help LISTING")
     wait(13h, jumps: 10)
     expect send("a", "") == "ERR closing the session was silent for too long\n"

@@ -11,7 +11,10 @@ import ./renames { Rename }
 import ./stamps { format_length, millisecond, second }
 
 pub fn ok(lines: [Text], summary: Str) -> Text {
-  lines.map(line => "{line}\n").join("") + "OK {summary}\n"
+  var reply = ""
+  for line in lines { reply.add("{line}\n") }
+  reply.add("OK {summary}\n")
+  reply
 }
 
 fn pictures(count: Int) -> Text { count.with_noun("picture", "pictures") }
@@ -24,8 +27,7 @@ pub fn cameras(listed: Listing) -> List<Text> {
 }
 
 pub fn totals(listed: Listing) -> Text {
-  file_count = listed.pictures.sum(picture => picture.files.size)
-  "{pictures(listed.pictures.size)} in {file_count.with_noun("file", "files")}"
+  "{pictures(listed.pictures.size)} in {listed.file_count().with_noun("file", "files")}"
 }
 
 // After its number, the line is the command that would give the clue again.

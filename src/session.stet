@@ -26,6 +26,8 @@ pub fn Session.new(take listed: Listing) -> Session { Session { evidence: Eviden
 
 fn Session.listing(self) -> read Listing { @evidence.listing.value }
 
+pub fn Session.file_count(self) -> Int { @listing().file_count() }
+
 fn Session.survey(self) -> Survey { questions.survey(@evidence, @skipped) }
 
 // What's in doubt, and the next question.

@@ -11,14 +11,21 @@ import ./replies
 import ./session { Session }
 
 const max_line_size = 2048
+const max_listing_size = 8 << 20
+
+// About what it takes to sort out a listing, or to build a reply that names every file.
+const working_memory_per_file = 8192
+
+// The next clue may take a long search, and hanging up would lose the others.
+const idle_timeout_with_listing = 12h
 
 pub const options: listener.Options = listener.Options {
-  idle_timeout: 12h,  // The next clue may take a long search, and hanging up would lose the others.
+  idle_timeout: 10m,
   read_timeout: 10m,
   shutdown_timeout: 4s,
   files_per_connection: 0,
   memory_per_connection: 32 << 20,
-  limits: tasks.Limits { cpu: :per_slice(60s), memory: 512 << 20 },
+  limits: tasks.Limits { cpu: :per_slice(60s), memory: 1 << 30 },
 }
 
 pub fn handle_connection(edit connection: Connection) {
@@ -56,13 +63,19 @@ fn serve_request(edit connection: Connection, edit session: Session?) -> Bool {
         fail Refusal { code: :state, message: "this session has its listing; connect again" }
       }
 
+      connection.reserve_memory(listed.size * working_memory_per_file)
       (started, reply) =
         cores.compute(() => start(listed, unreadable)) else fail listener.EndReason.aborted
       session = started
+      connection.idle_timeout = idle_timeout_with_listing
       connection.send(reply)
     }
     :on_listing(request) => {
       current = session else fail Refusal { code: :state, message: "send a LISTING first" }
+      if request is :name(_, _) | :preview(_) | :confirm {
+        connection.reserve_memory(current.file_count() * working_memory_per_file)
+      }
+
       (changed, reply) =
         cores.compute(() => run(current, request)) else fail listener.EndReason.aborted
       session = changed
@@ -87,16 +100,18 @@ fn run(take session: Session, request: Request) -> (Session, Text) {
 
 // Reads up to END whatever is wrong, so that no line of a listing is ever taken for a command.
 fn read_listing(edit connection: Connection) -> (List<Entry>, List<Remark>) {
-  var listed = List<Entry>(), unreadable = List<Remark>(), number = 0, is_too_large = false
+  var listed = List<Entry>(), unreadable = List<Remark>(), number = 0, size = 0
+  var is_too_large = false
   loop {
     number += 1
     line = read_line(edit connection)
     if line is some(bytes) {
       if bytes.trim().equals_no_case_ascii("END") { break }
       if bytes.trim().is_empty() { continue }
+      size += bytes.size
     }
 
-    if listed.size + unreadable.size == max_files {
+    if listed.size + unreadable.size == max_files or size > max_listing_size {
       is_too_large = true
     } else if line is some(bytes) {
       listed.push(entries.parse(number, bytes)) catch remark { unreadable.push(remark) }
@@ -106,7 +121,8 @@ fn read_listing(edit connection: Connection) -> (List<Entry>, List<Remark>) {
   }
 
   if is_too_large {
-    fail Refusal { code: :limit, message: "a listing has at most {max_files.with_commas()} files" }
+    most = "{max_files.with_commas()} files and {max_listing_size >> 20} MiB"
+    fail Refusal { code: :limit, message: "a listing has at most {most}" }
   }
 
   (listed, unreadable)

@@ -1,8 +1,14 @@
 #!/usr/bin/env python3
-"""Talks to the built server over real sockets."""
+"""Runs three sessions at once against the built server: a real wedding, and the largest sizes."""
 import os
+import random
+import shlex
 import socket
 import subprocess
+import time
+from concurrent.futures import ThreadPoolExecutor
+from datetime import datetime, timedelta
+from pathlib import Path
 
 PORT = int(os.environ["PORT"])
 
@@ -28,9 +34,111 @@ class Session:
         return reply
 
 
-def many_clients():
-    for session in [Session() for _ in range(20)]:
-        session.send("QUIT")
+def listing(lines):
+    return "\n".join(["LISTING", *lines, "END"])
+
+
+def stamp(seconds):
+    return (datetime(2026, 6, 13) + timedelta(seconds=int(seconds))).isoformat()
+
+
+def picked(keyword, reply):
+    return [line[len(keyword) + 1 :] for line in reply if line.startswith(keyword + " ")]
+
+
+def shoot_wedding(rng):
+    """Returns each file's listing line, and its picture's camera and true time."""
+    errors = {"r5": 0, "z6": 3725.4, "phone": -86400 * 400.5}
+    scenes = [(10, 11.5), (13, 14), (16, 22)]
+    lines, truth = [], {}
+    for camera, error in errors.items():
+        starts = [rng.uniform(*rng.choice(scenes)) * 3600 for _ in range(200)]
+        times = sorted(start + frame / 7 for start in starts for frame in range(rng.randint(1, 4)))
+        for number, at in enumerate(times, 9800):
+            stem = f"IMG_{number % 9999 + 1:04}"
+            for path in [f"-{camera}/{stem}.CR3", f"-{camera}/{stem}.CR3.xmp", f"Zoë's $({camera})/{stem}.JPG"]:
+                lines.append(f"{camera} {stamp(at + error + 86400 * 500)} {path}")
+                truth[path] = (camera, at)
+    rng.shuffle(lines)
+    return lines, truth
+
+
+def files_in(folder):
+    return {str(path.relative_to(folder)): path.read_text() for path in folder.rglob("*") if path.is_file()}
+
+
+def move(folder, keyword, reply):
+    script = "".join(f"mv -n -- {pair}\n" for pair in picked(keyword, reply))
+    subprocess.run(["sh", "-e"], input=script.encode(), cwd=folder, check=True)
+
+
+def rename_real_files():
+    """Answers every question truthfully, and has a shell carry out both lists."""
+    lines, truth = shoot_wedding(random.Random(1))
+    folder = Path("wedding")
+    for path in truth:
+        (folder / path).parent.mkdir(parents=True, exist_ok=True)
+        (folder / path).write_text(path)
+
+    session = Session()
+    reply = session.send(listing(lines))
+    answers = 0
+    while questions := picked("ask", reply):
+        first, other = shlex.split(questions[0])[:2]
+        reply = session.send("BEFORE" if truth[first][1] < truth[other][1] else "AFTER")
+        answers += 1
+        assert answers <= 45
+    assert len(picked("part", session.send("NAME 'Ann & Bo' 1h"))) == 3
+
+    reply = session.send("CONFIRM")
+    move(folder, "rename", reply)
+    renamed = files_in(folder)
+    assert sorted(renamed.values()) == sorted(truth)
+
+    # There's one base name for each picture, and one picture for each base name.
+    named = sorted({(Path(new).name.split(".")[0], truth[old]) for new, old in renamed.items()})
+    assert len(named) == len({base for base, _ in named}) == len(set(truth.values()))
+
+    latest = {}
+    for _, (camera, at) in named:
+        assert at > latest.get(camera, 0) and at > max(latest.values(), default=0) - 5
+        latest[camera] = at
+
+    move(folder, "reverse", reply)
+    assert files_in(folder) == {path: path for path in truth}
+
+
+def timed(session, request, expected="OK"):
+    start = time.monotonic()
+    reply = session.send(request, expected)
+    print(f"{time.monotonic() - start:6.2f} s  {request.split()[0]}: {reply[-1][:70]}")
+    return reply
+
+
+def largest_listing():
+    """Has the most files, cameras and bytes, in paths that quoting makes four times as long."""
+    rng = random.Random(2)
+    quotes = "'" * 132
+    lines = [f"c{i % 32:02} {stamp(rng.uniform(0, 40_000))} {quotes}/{i:06}.JPG" for i in range(50_001)]
+    session = Session()
+    timed(session, listing(lines), "ERR limit")
+    timed(session, listing(line + "x" for line in lines[:-1]), "ERR limit")
+    timed(session, listing(lines[:-1]))
+    for request in ["SAME", "SKIP", "BEFORE", "ASK", "CLOCKS", "FORGET 1", f'NAME "{quotes[:64]}" 1us']:
+        timed(session, request)
+    assert len(picked("name", timed(session, "PREVIEW"))) == 50_000
+    assert len(timed(session, "CONFIRM")) == 100_001
+
+
+def most_clues():
+    """Has the most clues, in one chain, which gives the longest paths."""
+    session = Session()
+    session.send(listing(f"c{i % 2} {stamp(0)} {i}.JPG" for i in range(1002)))
+    for i in range(999):
+        session.send(f"BEFORE {i} {i + 1}")
+    timed(session, "BEFORE 999 0", "ERR conflict")
+    timed(session, "BEFORE 999 1000")
+    timed(session, "BEFORE 1000 1001", "ERR limit")
 
 
 def main():
@@ -38,7 +146,10 @@ def main():
     server = subprocess.Popen(command, stdout=subprocess.PIPE)
     try:
         assert server.stdout.readline().startswith(b"listening")
-        many_clients()
+        with ThreadPoolExecutor() as pool:
+            clients = [pool.submit(f) for f in [rename_real_files, largest_listing, most_clues]]
+        for client in clients:
+            client.result()
         server.terminate()
         assert server.wait(20) == 0
     finally:
