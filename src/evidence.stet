@@ -1,6 +1,6 @@
 // The clues that have been accepted for a listing, and what follows from them.
-import ./clues { Clue, Conflict, Relation }
-import ./limits { Range }
+import ./clues { Clue, Conflict, Relation, is_possible, rule_out }
+import ./limits { Range, is_within }
 import ./listing { Listing }
 import ./timeline
 
@@ -12,6 +12,8 @@ pub type Evidence {
   // A number isn't used again, so that one that she has read never comes to mean another clue.
   next_number: Int = 1,
 }
+  // The accepted clues never contradict each other, since here is one way for them all to be true.
+  claim is_possible(@listing.value, @clues, @moments.value)
 
 pub fn Evidence.new(take listed: Listing) -> Evidence {
   moments = timeline.estimate(listed, [])
@@ -20,6 +22,15 @@ pub fn Evidence.new(take listed: Listing) -> Evidence {
 
 pub fn Evidence.add(edit self, first: Size, relation: Relation, other: Size) -> Clue
     fails Conflict {
+  spec given = Clue { number: old @next_number, first, relation, other }
+  claim if succeeds { result == given and @clues == old @clues + [given] }
+  claim if fails { identical(self, old self) }
+
+  // A clue is only refused if it can't be true along with the earlier clues that are shown.
+  claim if fails Conflict { clues: shown, .. } {
+    rule_out(@listing.value, shown, given) and every clue in shown { @clues.has(clue) }
+  }
+
   clue = Clue { number: @next_number, first, relation, other }
   if clues.find_conflict(@listing.value, @clues, clue) is some(conflict) { fail conflict }
 
@@ -40,6 +51,14 @@ pub fn Evidence.forget(edit self, number: Int) -> Bool {
 // For each clock, how far behind the given camera's it may be. A clock that's behind read zero
 // later.
 pub fn Evidence.lags(self, camera: Size) -> List<Range> {
+  // If the clues are true, then whatever really happened, each clock is within its range.
+  claim result.size == @listing.cameras.size
+  claim every truth: [Int] {
+    if is_possible(@listing.value, @clues, truth) {
+      every other, lag in result { is_within(lag, truth[other] - truth[camera]) }
+    }
+  }
+
   listed = @listing.value
   known = clues.limits_of(listed, @clues)
   limits.ranges(known, clues.moment_count(listed), camera, listed.cameras.size)

@@ -56,11 +56,27 @@ spec fn are_above(bounds: [Int?], moments: [Int], origin: Size) -> Bool {
 
 // Returns how long before `origin` each moment can be, at most.
 pub fn longest_before(limits: [Limit], count: Size, origin: Size) -> List<Int?> {
+  claim result.size == count
+  claim every moments: [Int] {
+    if moments.size == count and obeys_all(moments, limits) {
+      every i in 0..count {
+        if result[i] is some(most) { moments[origin] - moments[i] <= most }
+      }
+    }
+  }
+
   latest(limits.map(limit => Limit { ..limit, from: limit.to, to: limit.from }), count, origin)
 }
 
 // Returns how long after `origin` each of the first `wanted` moments may be.
 pub fn ranges(limits: [Limit], count: Size, origin: Size, wanted: Size) -> List<Range> {
+  claim result.size == wanted
+  claim every moments: [Int] {
+    if moments.size == count and obeys_all(moments, limits) {
+      every i in 0..wanted { is_within(result[i], moments[i] - moments[origin]) }
+    }
+  }
+
   after = latest(limits, count, origin)
   before = longest_before(limits, count, origin)
   List.filled_by(wanted, i => Range { low: before[i].map(most => -most), high: after[i] })

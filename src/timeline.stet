@@ -1,5 +1,5 @@
 // The best guess at when each picture was taken, on the first camera's clock.
-import ./clues { Clue, moment_count, moment_of }
+import ./clues { Clue, is_possible, is_true, moment_count, moment_of, suits_cameras }
 import ./limits { Limit, Range }
 import ./listing { Listing }
 import ./stamps { second }
@@ -7,6 +7,8 @@ import ./stamps { second }
 // Returns a time for each of the moments that clues.stet describes. The clues must not contradict
 // each other.
 pub fn estimate(listed: Listing, given: [Clue]) -> List<Int> {
+  claim is_possible(listed, given, result)
+
   known = with_clocks_fixed(listed, clues.limits_of(listed, given))
   earliest = limits.longest_before(known, moment_count(listed), 0).map(most => most.map(n => -n))
   var moments =
@@ -63,25 +65,51 @@ fn best_guess(range: Range) -> Int {
 
 // Checks a timeline against every stamp, each camera's shooting order and every clue.
 fn fits(listed: Listing, given: [Clue], moments: [Int]) -> Bool {
+  claim if result { is_possible(listed, given, moments) }
+
+  fits_cameras(listed, moments) and given.all(clue => fits_clue(listed, clue, moments))
+}
+
+fn fits_cameras(listed: Listing, moments: [Int]) -> Bool {
+  claim if result { suits_cameras(listed, moments) }
+
   if moments.size != moment_count(listed) { return false }
 
-  for i, picture in listed.pictures {
-    moment = moments[moment_of(listed, i)]
-    if not 0 <= moment - moments[picture.camera] - picture.stamp < second { return false }
-
-    follows = i > 0 and listed.pictures[i - 1].camera == picture.camera
-    if follows and moment < moments[moment_of(listed, i - 1)] { return false }
-  }
-
-  for clue in given {
-    gap = moments[moment_of(listed, clue.other)] - moments[moment_of(listed, clue.first)]
-    holds = match clue.relation {
-      :same(tolerance) => -tolerance <= gap <= tolerance
-      :before => gap > 0
+  base = listed.cameras.size
+  var latest = List.filled(base, Int.min_value())
+  for at, picture in listed.pictures {
+    invariant latest.size == base
+    invariant every i in 0..at {
+      listed.pictures[i].camera < base
+        and 0
+          <= moments[base + i] - moments[listed.pictures[i].camera] - listed.pictures[i].stamp
+          < second
+        and moments[base + i] <= latest[listed.pictures[i].camera]
     }
 
-    if not holds { return false }
+    invariant every j in 0..at {
+      every i in 0..j {
+        if listed.pictures[i].camera == listed.pictures[j].camera {
+          moments[base + i] <= moments[base + j]
+        }
+      }
+    }
+
+    moment = moments[base + at]
+    if not 0 <= moment - moments[picture.camera] - picture.stamp < second { return false }
+    if moment < latest[picture.camera] { return false }
+    latest[picture.camera] = moment
   }
 
   true
+}
+
+fn fits_clue(listed: Listing, clue: Clue, moments: [Int]) -> Bool {
+  claim result == is_true(listed, clue, moments)
+
+  gap = moments[moment_of(listed, clue.other)] - moments[moment_of(listed, clue.first)]
+  match clue.relation {
+    :same(tolerance) => -tolerance <= gap <= tolerance
+    :before => gap > 0
+  }
 }
