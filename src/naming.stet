@@ -1,5 +1,6 @@
 // Numbers the pictures in the order of the timeline, and divides them into parts at long pauses.
 import shlex
+import ./clues { Clue }
 import ./evidence { Evidence }
 import ./files { File, key }
 import ./listing { Listing }
@@ -18,6 +19,10 @@ pub type Pause = Int where it > 0
 pub data Slot { picture: Size, time: Int, part: Int, base: Text }
 
 pub type Plan { pub readonly slots: List<Slot> }
+  // Different pictures never share a base name.
+  claim every j in 0..@slots.size {
+    every i in 0..j { @slots[i].base != @slots[j].base }
+  }
 
 // A prefix has to suit every common disk, and mustn't look like an option to a command.
 fn is_prefix(text: Str) -> Bool {
@@ -31,6 +36,10 @@ fn is_prefix(text: Str) -> Bool {
 // A base name is PREFIX-PART-NUMBER. The numbers run on through the parts, and have equal widths,
 // so that the names sort in the order that the pictures were taken.
 pub fn Plan.new(known: Evidence, prefix: Prefix, pause: Pause) -> Plan fails Refusal {
+  claim if succeeds {
+    is_chronological(known, result.slots.map(slot => slot.picture))
+  }
+
   order = chronological(known)
   times = order.map(picture => known.time_of(picture))
   parts = divide(times, pause)
@@ -40,7 +49,7 @@ pub fn Plan.new(known: Evidence, prefix: Prefix, pause: Pause) -> Plan fails Ref
     picture: order[i],
     time: times[i],
     part: parts[i],
-    base: "{prefix}-{parts[i].zero_pad(part_width)}-{(i + 1).zero_pad(number_width)}",
+    base: numbered("{prefix}-{parts[i].zero_pad(part_width)}", i + 1, number_width),
   })
 
   if find_taken(known.listing.value, slots) is some(file) {
@@ -55,8 +64,59 @@ pub fn Plan.new(known: Evidence, prefix: Prefix, pause: Pause) -> Plan fails Ref
 
 pub fn Plan.part_count(self) -> Int { @slots[@slots.size - 1].part }
 
-// The sort is stable, which keeps a burst in its shooting order.
+pub spec fn is_chronological(known: Evidence, order: [Size]) -> Bool {
+  has_each_once(known.listing.value, order)
+    and keeps_shooting_order(known.listing.value, order)
+    and every clue in known.clues { follows(clue, order) }
+}
+
+spec fn has_each_once(listed: Listing, order: [Size]) -> Bool {
+  order.size == listed.pictures.size
+    and (every picture in order { picture < listed.pictures.size })
+    and (every picture in 0..listed.pictures.size { order.has(picture) })
+    and every j in 0..order.size {
+      every i in 0..j { order[i] != order[j] }
+    }
+}
+
+spec fn keeps_shooting_order(listed: Listing, order: [Size]) -> Bool {
+  every j in 0..order.size {
+    every i in 0..j {
+      if listed.pictures.get(order[i])?.camera == listed.pictures.get(order[j])?.camera {
+        order[i] < order[j]
+      }
+    }
+  }
+}
+
+spec fn follows(clue: Clue, order: [Size]) -> Bool {
+  every i in 0..order.size {
+    every j in 0..order.size {
+      if clue.relation is :before and order[i] == clue.first and order[j] == clue.other { i < j }
+    }
+  }
+}
+
+fn numbered(start: Str, number: Size, width: Int) -> Text {
+  claim number_in(result) == number
+
+  base = "{start}-{number.zero_pad(width)}"
+  proof number_reads_back(number, width)
+  proof int_reads_back(number, width)
+  prove base.bytes[start.size] == '-' and base.bytes[start.size + 1..] == zero_padded(number, width)
+  prove base.bytes.find_last('-') == start.size
+  base
+}
+
+spec fn number_in(base: [u8]) -> Int? {
+  dash = base.find_last('-') else return none
+  parsed_int(base[dash + 1..])
+}
+
+// Pictures with equal times, as in a burst, stay in shooting order.
 fn chronological(known: Evidence) -> List<Size> {
+  claim is_chronological(known, result)
+
   List<Size>
     .filled_by(known.listing.pictures.size, i => i)
     .sorted_by(picture => known.time_of(picture))

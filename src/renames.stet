@@ -7,6 +7,19 @@ pub data Rename { from: File, to: File }
 
 // Only the stem changes, so each file keeps its folder and its extensions.
 pub fn forward(listed: Listing, plan: Plan) -> List<Rename> {
+  // Each of a picture's files gets that picture's base name, and nothing else is renamed.
+  claim every slot in plan.slots {
+    every file in listed.pictures[slot.picture].files {
+      result.any(rename => rename.from == file and gives(rename, slot.base))
+    }
+  }
+
+  claim every rename in result {
+    any slot in plan.slots {
+      listed.pictures[slot.picture].files.has(rename.from) and gives(rename, slot.base)
+    }
+  }
+
   renames = plan.slots.flat_map(slot => listed.pictures[slot.picture].files.map(from => Rename {
     from,
     to: File { ..from, stem: slot.base },
@@ -16,7 +29,18 @@ pub fn forward(listed: Listing, plan: Plan) -> List<Rename> {
   renames
 }
 
+spec fn gives(rename: Rename, base: Str) -> Bool {
+  rename.to.folder == rename.from.folder
+    and rename.to.stem == base
+    and rename.to.suffix == rename.from.suffix
+}
+
 pub fn backward(renames: [Rename]) -> List<Rename> {
+  claim result.size == renames.size
+  claim every i, undo in result {
+    undo.from == renames[renames.size - 1 - i].to and undo.to == renames[renames.size - 1 - i].from
+  }
+
   renames.reversed().map(rename => Rename { from: rename.to, to: rename.from })
 }
 

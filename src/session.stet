@@ -4,7 +4,7 @@ import ./clues { Relation, usual_tolerance }
 import ./commands { Answer, Request }
 import ./evidence { Evidence }
 import ./listing { Listing }
-import ./naming { Pause, Plan, Prefix }
+import ./naming { Pause, Plan, Prefix, is_chronological }
 import ./questions { Survey }
 import ./refusal { Refusal }
 import ./renames
@@ -21,6 +21,10 @@ pub type Session {
   // change to the clues ends it, so that stale names can't be confirmed.
   plan: Frozen<Plan>? = none,
 }
+  // Names that can be confirmed follow the clues as they are now.
+  claim if @plan is some(plan) {
+    is_chronological(@evidence, plan.value.slots.map(slot => slot.picture))
+  }
 
 pub fn Session.new(take listed: Listing) -> Session { Session { evidence: Evidence(listed) } }
 
