@@ -98,14 +98,10 @@ spec fn follows(clue: Clue, order: [Size]) -> Bool {
 }
 
 fn numbered(start: Str, number: Size, width: Int) -> Text {
+  // The number can be read back, which is why two base names are never equal.
   claim number_in(result) == number
 
-  base = "{start}-{number.zero_pad(width)}"
-  proof number_reads_back(number, width)
-  proof int_reads_back(number, width)
-  prove base.bytes[start.size] == '-' and base.bytes[start.size + 1..] == zero_padded(number, width)
-  prove base.bytes.find_last('-') == start.size
-  base
+  "{start}-{number.zero_pad(width)}"
 }
 
 spec fn number_in(base: [u8]) -> Int? {

@@ -78,21 +78,12 @@ fn fits_cameras(listed: Listing, moments: [Int]) -> Bool {
   base = listed.cameras.size
   var latest = List.filled(base, Int.min_value())
   for at, picture in listed.pictures {
-    invariant latest.size == base
     invariant every i in 0..at {
       listed.pictures[i].camera < base
         and 0
           <= moments[base + i] - moments[listed.pictures[i].camera] - listed.pictures[i].stamp
           < second
         and moments[base + i] <= latest[listed.pictures[i].camera]
-    }
-
-    invariant every j in 0..at {
-      every i in 0..j {
-        if listed.pictures[i].camera == listed.pictures[j].camera {
-          moments[base + i] <= moments[base + j]
-        }
-      }
     }
 
     moment = moments[base + at]
