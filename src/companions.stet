@@ -38,10 +38,20 @@ pub fn group(listed: [Entry]) -> Grouping {
       continue
     }
 
-    if places[place] is [only] {
+    if place is :in_camera(_, _) and entry.file.kind() is :raw | :image | :video {
+      // It may be a picture of its own, from after the counter rolled over.
+      grouping.problems.push(
+        remark(entry, "has the name of a picture in another folder; give its time")
+      )
+    } else if places[place] is [only] {
       grouping.groups[only].entries.push(entry)
     } else {
-      grouping.problems.push(remark(entry, "could belong to several pictures; name its camera"))
+      grouping.problems.push(
+        remark(
+          entry,
+          "could belong to several pictures; name its camera, or move it to its picture's folder",
+        )
+      )
     }
   }
 
@@ -148,9 +158,10 @@ fn places_to_look(entry: Entry) -> List<Place> {
   if entry.camera is some(camera) {
     places.push(:in_camera_folder(camera, folder, stem))
     places.push(:in_camera(camera, stem))
-  } else {
-    places.push(:in_folder(folder, stem))
   }
+
+  // Editors tie a sidecar to the file beside it, whatever camera the listing gives it.
+  if entry.camera is none or entry.file.kind() is :sidecar { places.push(:in_folder(folder, stem)) }
 
   places
 }

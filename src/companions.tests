@@ -38,7 +38,7 @@ test "two cameras never share a picture" {
 }
 
 test "a file with no time and no picture is a stray" {
-  grouping = group(entries_of(["r5 10:00:00 a.CR2", "r5 - b.xmp", "z6 - a.xmp", "- - x/a.xmp"]))
+  grouping = group(entries_of(["r5 10:00:00 a.CR2", "r5 - b.xmp", "z6 - a.NEF", "- - x/a.xmp"]))
   expect grouping.strays.map(entry => entry.line) == [2, 3, 4]
   expect grouping.groups[0].entries.size == 1
 }
@@ -67,4 +67,13 @@ test "a camera's own files are always put back together" (shots: List<Shot>, see
   rng.shuffle(edit lines)
   expect pictures(lines.map(line => line[..])).sorted()
     == expected.map(paths => paths.join(" ")).sorted()
+}
+
+test "a sidecar that's listed under the wrong camera stays with the raw file beside it" {
+  expect pictures(["r5 10:00:00 a.CR2", "lightroom - a.xmp"]) == ["a.CR2 a.xmp"]
+}
+
+test "a picture with no time only joins a namesake in its own folder" {
+  expect pictures(["r5 10:00:00 1/a.CR2", "r5 - 1/a.TIF"]) == ["1/a.CR2 1/a.TIF"]
+  expect problem_lines(["r5 10:00:00 1/a.CR2", "r5 - 2/a.CR2"]) == [2]
 }
