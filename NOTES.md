@@ -12,3 +12,32 @@
 4. If my clues are true, each clock's real error is within the range that I'm shown.
 5. The new names follow every clue that I gave, and what I confirm is what I previewed.
 6. The rename list never overwrites one of my listed files, and the reverse list puts every name back.
+
+## Other rules
+**Pictures**
+- Files from one camera with the same stem, stamped within 2 seconds, are one picture, even in different folders. It has the time of its raw file, or else of its image.
+- A stem is the file's name without its extension, or without two if the inner one is a picture's, as in IMG_1.CR2.xmp.
+- A sidecar's own time is ignored. src/files.stet lists the extensions of sidecars and pictures.
+- A file with no time joins the file that it extends, or else its camera's picture with that stem, in its own folder first. Failing that, a sidecar or a file with no camera joins the picture beside it. If there's none, it keeps its name, and the reply has a note.
+- A listing is refused if a file could belong to several pictures, if a raw file, image or video with no time has a namesake only in another folder, or if one camera has two times for a stem in one folder.
+- Paths are compared without regard to case or to how accents are encoded, so two that differ only in that way are refused as a repeat. Cameras' names are compared exactly.
+- A path has at most 400 bytes, with 32 for its extensions, and no backslash, control character, or empty, `.` or `..` part, apart from a leading `/` or `./`. A camera's name has at most 64 bytes. Years are from 1900 to 2199.
+- Pictures with the same stamp go by frame number, where 0001 follows 9999, and then by their order in the listing. A clue can't overrule that.
+- If a camera's frame numbers go back while its clock goes forward, apart from a rollover, the reply has a note.
+
+**Clocks and questions**
+- A picture was taken at some point in the second that begins at its stamp.
+- The first camera that has a time in the listing is the reference, and corrected times are on its clock. A clock that no clue ties to it is shown against the first earlier camera that it's tied to.
+- Names use the middle of each clock's range. If the range has an open end, they use the error nearest to none.
+- A pair is in doubt if the two clocks' range leaves room for either order by more than 2 seconds. The best question is the one whose worse answer settles the most such pairs between its two cameras.
+- A forgotten clue's number isn't used again.
+
+**Names**
+- A base name is PREFIX-PART-NUMBER. The number runs on through the parts, and both grow wider if they have to.
+- A prefix has at most 64 bytes, no leading `-`, no space at either end, and none of `. / \ : * ? " < > |`.
+- A prefix is refused if a listed file already has one of its base names, so the renames are safe in any order.
+- Names can be confirmed while pairs are still in doubt. The reply to NAME says how many.
+
+**Connections**
+- A line has at most 2,048 bytes. Before a listing is accepted, a line that isn't a command closes the connection. After that it's only refused.
+- A session ends after 10 minutes of silence, or 12 hours once it has a listing.

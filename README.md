@@ -1,3 +1,111 @@
 # Camera clock renaming session
 
-A TCP server that reconciles several cameras' wrong clocks, and proposes one chronological set of file names.
+A TCP server for a photographer whose cameras' clocks disagree. She sends a listing of her files, and says which pictures show the same moment or came before others. The server narrows each clock's error, asks about the pairs that would settle the most, and returns a chronological rename list and its reverse. It never sees or touches the files.
+
+    stet build
+    tmp/main --listen 127.0.0.1:7070
+
+Connect with any line client, such as `nc 127.0.0.1 7070`. A session lasts as long as its connection, and nothing is saved. There's no sign-in or encryption, so listen only where you trust the network.
+
+## A session
+Lines marked `>` are the client's.
+
+    OK camera clock renaming session; HELP lists the commands
+    > LISTING
+    > r5 2026-06-13T14:00:00 r5/IMG_1.CR3
+    > r5 - r5/IMG_1.xmp
+    > r5 2026-06-13T14:05:00 r5/IMG_2.CR3
+    > r5 2026-06-13T17:00:00 r5/IMG_3.CR3
+    > z6 2026-06-13T15:02:00 z6/DSC_1.NEF
+    > z6 2026-06-13T15:05:00 z6/DSC_2.NEF
+    > END
+    camera r5 has 3 pictures
+    camera z6 has 2 pictures
+    doubt 6 pairs of pictures could be in either order
+    ask r5/IMG_2.CR3 z6/DSC_2.NEF BEFORE, AFTER, SAME or SKIP? (settles at least 3)
+    OK 5 pictures in 6 files
+    > BEFORE IMG_1 DSC_1
+    clock r5 is the reference
+    clock z6 is +1h2m1s or less from r5
+    doubt 4 pairs of pictures could be in either order
+    ask r5/IMG_2.CR3 z6/DSC_1.NEF BEFORE, AFTER, SAME or SKIP? (settles at least 2)
+    OK clue 1 accepted
+    > SAME IMG_2 DSC_2
+    clock r5 is the reference
+    clock z6 is +59m58s to +1h0m2s from r5
+    doubt none, except between pictures a few seconds apart
+    OK clue 2 accepted
+    > BEFORE IMG_3 DSC_1
+    clue 2 SAME r5/IMG_2.CR3 z6/DSC_2.NEF
+    because r5/IMG_3.CR3 was taken at least 2h57m57s after z6/DSC_1.NEF
+    ERR conflict that contradicts clue 2
+    > NAME wedding
+    part 1 has 4 pictures over 5m0s
+    name wedding-01-0001 2026-06-13T14:00:00 r5/IMG_1.CR3 r5/IMG_1.xmp
+    more 2 pictures
+    name wedding-01-0004 2026-06-13T14:05:00 z6/DSC_2.NEF
+    part 2 has 1 picture over 0s
+    name wedding-02-0005 2026-06-13T17:00:00 r5/IMG_3.CR3
+    doubt none, except between pictures a few seconds apart
+    OK 5 pictures in 2 parts; PREVIEW shows them all, CONFIRM accepts
+    > CONFIRM
+    rename r5/IMG_1.CR3 r5/wedding-01-0001.CR3
+    rename r5/IMG_1.xmp r5/wedding-01-0001.xmp
+    rename z6/DSC_1.NEF z6/wedding-01-0002.NEF
+    rename r5/IMG_2.CR3 r5/wedding-01-0003.CR3
+    rename z6/DSC_2.NEF z6/wedding-01-0004.NEF
+    rename r5/IMG_3.CR3 r5/wedding-02-0005.CR3
+    reverse r5/wedding-02-0005.CR3 r5/IMG_3.CR3
+    reverse z6/wedding-01-0004.NEF z6/DSC_2.NEF
+    reverse r5/wedding-01-0003.CR3 r5/IMG_2.CR3
+    reverse z6/wedding-01-0002.NEF z6/DSC_1.NEF
+    reverse r5/wedding-01-0001.xmp r5/IMG_1.xmp
+    reverse r5/wedding-01-0001.CR3 r5/IMG_1.CR3
+    OK 6 files to rename
+
+Paths in replies are quoted for a POSIX shell. With the reply to CONFIRM saved in reply.txt, these carry it out and undo it:
+
+    sed -n 's/^rename /mv -n -- /p' reply.txt | sh -e
+    sed -n 's/^reverse /mv -n -- /p' reply.txt | sh -e
+
+## The protocol
+A request is a line of UTF-8, with words quoted as in a shell. Each line of a reply begins with a keyword, and the last begins with `OK` or `ERR CODE`. A refused request changes nothing. The codes are `unknown`, `usage`, `state`, `limit`, `listing`, `picture`, `clue`, `conflict`, `taken` and `closing`.
+
+| Command | What it does |
+|-|-|
+| `LISTING`, lines, `END` | Sends the files, once in a session. The reply comes after `END` |
+| `SAME A B [WITHIN]` | A and B show the same moment, within 1s or as given, up to 24h |
+| `BEFORE A B`, `AFTER A B` | A was taken before B, or after it |
+| `ASK` | Shows up to three questions, best first |
+| `SAME`, `BEFORE`, `AFTER`, `SKIP` | Answers the first question. Skipped pictures aren't asked about again |
+| `CLUES`, `FORGET NUMBER` | Shows the clues as commands that could be sent again, or takes one back |
+| `CLOCKS` | Shows each clock's possible error. `+` means ahead |
+| `NAME PREFIX [PAUSE]` | Enters naming mode, and outlines the parts. A pause of 20m, or as given, starts a part |
+| `PREVIEW [PART]` | Shows each picture's new name, corrected time and files |
+| `CONFIRM` | Returns the rename list and its reverse. After a change to the clues, use `NAME` again first |
+| `HELP`, `QUIT` | |
+
+A picture is named by the path of any of its files, or by a file name or stem that only it has.
+
+A listing's line is `CAMERA TIME PATH`, in any order of lines. The path is the rest of the line, unquoted. The time is what the camera's clock showed, as in `2026-06-13T14:03:22.25`, with no zone. If the fields are separated by tabs, the camera may have spaces and the time may be Exif's `2026:06:13 14:03:22`. Write `-` for a time or a camera that a companion doesn't have. NOTES.md says how companions are matched.
+
+A session takes up to 50,000 files in 8 MiB, 32 cameras and 1,000 clues. At that size a request takes a second or so, and the server needs about 450 MB. With 10,000 files it needs about 30 MB.
+
+## What's proved
+These take the listing as it was read into pictures, and take each clock to be wrong by one fixed amount.
+- A clue is only called a contradiction if it can't be true along with the cameras' stamps and the earlier clues that are shown. It then changes nothing.
+- If the clues are true, each clock's real error is within the range that's worked out for it.
+- The numbered sequence has each picture once, keeps each camera's order, and follows every BEFORE and AFTER clue. A sequence that doesn't follow the current ones can't be confirmed.
+- Different pictures never get the same base name. Each of a picture's files gets that picture's base name, and keeps its folder and extension.
+- The reverse list is the rename list backward, with each pair swapped.
+
+## What's checked on every call
+If one of these checks failed, the connection would end with no reply.
+- The accepted clues can all be true at once. The timeline is checked against every stamp and clue after each change.
+- No rename's target is a listed file, or another rename's target. The server can't know about files that weren't listed.
+
+## What's only tested
+- Reading a listing, matching companions, and working out each camera's shooting order.
+- That every contradiction is found, that none of the clues shown is spare, that ranges are as narrow as they can be, and that no question would settle more pairs between its two cameras. These are compared with a slow model.
+- The pauses, that the names sort in the order of the sequence, and the wording, rounding and quoting of replies.
+- The dialogue itself. test/session.py plays a wedding through the built server, renames real files and restores them, and runs the largest sizes.
