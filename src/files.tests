@@ -31,3 +31,4 @@ test "the parts add up to the path" (path: Text) {
 }
 
 expect key("Café/IMG.JPG") == key("cafe\u{301}/img.jpg")
+expect key(" A ") == " a " and key("") == ""

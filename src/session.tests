@@ -141,3 +141,11 @@ test "only names that were previewed can be confirmed" {
   _ = session.say(each("BEFORE p1 z1", "FORGET 1"))
   expect session.say("CONFIRM").starts_with("ERR state")
 }
+
+test "stems that differ by a space are different pictures, and can be confirmed" {
+  other = each("x/a .JPG", "x/ a.JPG", "x/a\u{a0}.JPG")
+  var session = Session(listing_of(["r5 10:00:00 x/a.JPG", "r5 10:00:01 {other}"]))
+  _ = session.say("NAME w")
+  expect session.lines("CONFIRM", "rename")
+    == ["rename x/a.JPG x/w-01-0001.JPG", "rename '{other}' x/w-01-0002.JPG"]
+}
