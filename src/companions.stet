@@ -151,7 +151,7 @@ fn find_time_clashes(groups: [Group], places: Map<Place, List<Size>>) -> List<Re
 fn places_to_look(entry: Entry) -> List<Place> {
   (folder, stem) = (key(entry.file.folder), key(entry.file.stem))
   var places = List<Place>()
-  if entry.file.suffix.count(".") == 2 {
+  if entry.file.suffix.count(".") >= 2 {
     places.push(:extending(key(entry.file.path().cut_last('.').0)))
   }
 

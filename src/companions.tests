@@ -77,3 +77,8 @@ test "a picture with no time only joins a namesake in its own folder" {
   expect pictures(["r5 10:00:00 1/a.CR2", "r5 - 1/a.TIF"]) == ["1/a.CR2 1/a.TIF"]
   expect problem_lines(["r5 10:00:00 1/a.CR2", "r5 - 2/a.CR2"]) == [2]
 }
+
+test "the sidecar of an export with two extensions stays with it" {
+  expect pictures(["r5 10:00:00 a.CR2", "r5 - a.CR2.jpg", "- - a.CR2.jpg.xmp"])
+    == ["a.CR2 a.CR2.jpg a.CR2.jpg.xmp"]
+}

@@ -59,15 +59,18 @@ pub fn has_unsafe_character(text: Str) -> Bool {
   text.has('\t') or text.has('\n') or text.char_list().any(c => c.is_unsafe_to_print())
 }
 
-// A second extension only comes off if it's a picture's, since a stem such as "18.05.33" has dots.
+// Further extensions only come off if they're a picture's, since a stem such as "18.05.33" has
+// dots. All of those do, so that the sidecar a.CR2.jpg.xmp has the stem of a.CR2.jpg.
 fn stem_of(name: Str) -> Str {
-  (stem, _) = name.cut_last('.')
+  var stem = name.cut_last('.').0
   if stem.is_empty() { return name }
 
-  (inner_stem, inner_extension) = stem.cut_last('.')
-  extension = inner_extension else return stem
-  is_picture = kind_of(extension) is :raw | :image | :video
-  if is_picture and not inner_stem.is_empty() { inner_stem } else { stem }
+  loop {
+    (inner_stem, inner_extension) = stem.cut_last('.')
+    extension = inner_extension else return stem
+    if inner_stem.is_empty() or kind_of(extension) is :other | :sidecar { return stem }
+    stem = inner_stem
+  }
 }
 
 fn kind_of(extension: Str) -> Kind {

@@ -7,6 +7,8 @@ test "a path splits into folder, stem and suffix" {
   expect parts("IMG_1.CR2") == "|IMG_1|.CR2"
   expect parts("./card 1/v1.2/IMG_1.CR2.xmp") == "card 1/v1.2/|IMG_1|.CR2.xmp"
   expect parts("/photos/18.05.33.jpg") == "/photos/|18.05.33|.jpg"
+  expect parts("a.b.CR2.jpg.xmp") == "|a.b|.CR2.jpg.xmp"
+  expect parts(".jpg.xmp") == "|.jpg|.xmp"
   expect parts("party.ann.jpg") == "|party.ann|.jpg"
   expect parts("card/.DS_Store") == "card/|.DS_Store|"
   expect parts("README") == "|README|"

@@ -149,3 +149,15 @@ test "stems that differ by a space are different pictures, and can be confirmed"
   expect session.lines("CONFIRM", "rename")
     == ["rename x/a.JPG x/w-01-0001.JPG", "rename '{other}' x/w-01-0002.JPG"]
 }
+
+test "sidecars that differ only in an inner extension get different names" {
+  var session = Session(listing_of([
+    "r5 10:00:00 a.jpg",
+    "r5 10:00:00 a.CR2.jpg",
+    "- - a.jpg.xmp",
+    "- - a.CR2.jpg.xmp",
+  ]))
+  _ = session.say("NAME w")
+  expect session.lines("CONFIRM", "rename")[2..]
+    == ["rename a.jpg.xmp w-01-0001.jpg.xmp", "rename a.CR2.jpg.xmp w-01-0001.CR2.jpg.xmp"]
+}
