@@ -19,7 +19,7 @@
 - A stem is the file's name without its last extension, and without any pictures' extensions just before that, as in IMG_1.CR2.xmp or IMG_1.CR2.jpg.xmp.
 - A sidecar's own time is ignored. src/files.stet lists the extensions of sidecars and pictures.
 - A file with no time joins the file that it extends, or else its camera's picture with that stem, in its own folder first. Failing that, a sidecar or a file with no camera joins the picture beside it. If there's none, it keeps its name, and the reply has a note.
-- A listing is refused if a file could belong to several pictures, if a raw file, image or video with no time has a namesake only in another folder, or if one camera has two times for a stem in one folder.
+- A listing is refused if a file could belong to several pictures (as when it's within 2 seconds of two namesakes that are further apart), if a raw file, image or video with no time has a namesake only in another folder, or if one camera has two times for a stem in one folder.
 - Paths are compared without regard to case or to how accents are encoded, so two that differ only in that way are refused as a repeat. Spaces count, and cameras' names are compared exactly.
 - A path has at most 400 bytes, with 32 for its extensions, and no backslash, control character, or empty, `.` or `..` part, apart from a leading `/` or `./`. A camera's name has at most 64 bytes. Years are from 1900 to 2199.
 - Pictures with the same stamp go by frame number, where 0001 follows 9999, and then by their order in the listing. A clue can't overrule that.

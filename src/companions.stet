@@ -28,6 +28,7 @@ type Place =
 pub fn group(listed: [Entry]) -> Grouping {
   var grouping = Grouping { groups: group_timed(listed), problems: find_repeats(listed) }
   places = index_places(grouping.groups)
+  grouping.problems.append(grouping.groups.filter_map(each => find_drawn_out(each)))
   grouping.problems.append(find_time_clashes(grouping.groups, places))
 
   for entry in listed {
@@ -75,8 +76,9 @@ fn group_timed(listed: [Entry]) -> List<Group> {
 
   var groups = List<Group>()
   for _, singles in namesakes {
-    for i, single in singles.sorted_by(single => single.stamp) {
-      if i > 0 and single.stamp - groups[groups.size - 1].stamp <= max_companion_gap {
+    by_time = singles.sorted_by(single => single.stamp)
+    for i, single in by_time {
+      if i > 0 and single.stamp - by_time[i - 1].stamp <= max_companion_gap {
         groups[groups.size - 1].entries.extend(single.entries)
       } else {
         groups.push(single)
@@ -86,11 +88,26 @@ fn group_timed(listed: [Entry]) -> List<Group> {
 
   for edit each in groups {
     each.entries.sort_by(entry => Int(entry.file.kind()))
-    each.stamp = each.entries[0].stamp else panic("only timed files were grouped")
+    each.stamp = time_of(each.entries[0])
   }
 
   groups
 }
+
+// With times of 0, 2 and 4 seconds, the middle file could belong with either of the others.
+fn find_drawn_out(timed: Group) -> Remark? {
+  first = try timed.entries.min_by(entry => time_of(entry))
+  last = try timed.entries.max_by(entry => time_of(entry))
+  if time_of(last) - time_of(first) <= max_companion_gap { return none }
+
+  remark(
+    last,
+    "has the name of line {first.line}, and a time that may or may not be the same picture's;"
+      + " give a picture's files one time",
+  )
+}
+
+fn time_of(entry: Entry) -> Stamp { entry.stamp else panic("only timed files were grouped") }
 
 fn find_repeats(listed: [Entry]) -> List<Remark> {
   var first_lines = Map<Text, Int>(), problems = List<Remark>()

@@ -1,4 +1,5 @@
 import random
+import ./crowded
 import ./helpers { entries_of }
 
 // Returns each picture's paths, joined by spaces.
@@ -81,4 +82,24 @@ test "a picture with no time only joins a namesake in its own folder" {
 test "the sidecar of an export with two extensions stays with it" {
   expect pictures(["r5 10:00:00 a.CR2", "r5 - a.CR2.jpg", "- - a.CR2.jpg.xmp"])
     == ["a.CR2 a.CR2.jpg a.CR2.jpg.xmp"]
+}
+
+test "crowded listings are grouped or refused as the model says" (seed: u64) {
+  var rng = random.new(seed)
+  for _ in 0..40 {
+    lines = crowded.draw(edit rng)
+    grouping = group(crowded.entries_from(lines))
+    expected = crowded.pictures(lines)
+    expect (lines, grouping.problems.is_empty()) == (lines, expected is not none)
+
+    wanted = expected else continue
+    found = grouping.groups.map(each => each.entries.map(entry => entry.file.path()).sorted())
+    expect found.sorted() == wanted
+    expect grouping.strays.map(entry => entry.file.path())
+      == lines.map(line => line.path()).filter(path => not wanted.any(paths => paths.has(path)))
+  }
+}
+
+test "a file that's close in time to two others, which aren't close, is a problem" {
+  expect problem_lines(["r5 10:00:00 x/a.MOV", "r5 10:00:03 z/a.CR2", "r5 10:00:02 y/a.JPG"]) == [2]
 }
