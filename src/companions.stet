@@ -26,12 +26,26 @@ type Place =
   | in_folder(folder: Text, stem: Text)
 
 pub fn group(listed: [Entry]) -> Grouping {
+  // Each listed file is in exactly one picture or among the strays, and nothing else is.
+  claim if result.problems.is_empty() {
+    every entry: Entry {
+      times_in(result.groups, entry) + result.strays.count_of(entry) == listed.count_of(entry)
+    }
+  }
+
   var grouping = Grouping { groups: group_timed(listed), problems: find_repeats(listed) }
   places = index_places(grouping.groups)
   grouping.problems.append(grouping.groups.filter_map(each => find_drawn_out(each)))
   grouping.problems.append(find_time_clashes(grouping.groups, places))
 
-  for entry in listed {
+  for at, entry in listed {
+    invariant if grouping.problems.is_empty() {
+      every each: Entry {
+        times_in(grouping.groups, each) + grouping.strays.count_of(each)
+          == if each.stamp is none { listed[..at].count_of(each) } else { listed.count_of(each) }
+      }
+    }
+
     if entry.stamp is not none { continue }
 
     place = places_to_look(entry).first_where(place => places.has(place)) else {
@@ -66,32 +80,55 @@ pub fn remark(entry: Entry, text: Str) -> Remark {
 // The folder doesn't count, since raw files and JPEGs often go to different cards. The time does,
 // since a camera uses a name again when its counter rolls over.
 fn group_timed(listed: [Entry]) -> List<Group> {
-  var namesakes = Map<(Text, Text), List<Group>>()
-  for entry in listed {
-    if entry.camera is some(camera) and entry.stamp is some(stamp) {
-      namesakes.get_or_insert((camera, key(entry.file.stem)), [])
-        .push(Group { camera, stamp, entries: [entry] })
-    }
+  claim every entry: Entry {
+    times_in(result, entry) == if entry.stamp is none { 0 } else { listed.count_of(entry) }
   }
 
+  timed = listed.filter(entry => entry.stamp is not none)
   var groups = List<Group>()
-  for _, singles in namesakes {
-    by_time = singles.sorted_by(single => single.stamp)
-    for i, single in by_time {
-      if i > 0 and single.stamp - by_time[i - 1].stamp <= max_companion_gap {
-        groups[groups.size - 1].entries.extend(single.entries)
-      } else {
-        groups.push(single)
-      }
+  namesakes = timed.group_by(entry => name_of(entry))
+  for _, same_name in namesakes {
+    invariant every entry: Entry {
+      times_in(groups, entry) == if _rest.has(name_of(entry)) { 0 } else { timed.count_of(entry) }
     }
-  }
 
-  for edit each in groups {
-    each.entries.sort_by(entry => Int(entry.file.kind()))
-    each.stamp = time_of(each.entries[0])
+    groups.append(split_by_time(same_name))
   }
 
   groups
+}
+
+fn name_of(entry: Entry) -> (Text?, Text) { (entry.camera, key(entry.file.stem)) }
+
+fn split_by_time(namesakes: [Entry]) -> List<Group> {
+  claim every entry: Entry { times_in(result, entry) == namesakes.count_of(entry) }
+
+  by_time = namesakes.sorted_by(entry => time_of(entry))
+  var groups = List<Group>(), start = 0
+  for end in 1..by_time.size + 1 {
+    invariant start < end and (end <= by_time.size or start == by_time.size)
+    invariant every entry: Entry { times_in(groups, entry) == by_time[..start].count_of(entry) }
+
+    if end == by_time.size
+        or time_of(by_time[end]) - time_of(by_time[end - 1]) > max_companion_gap {
+      groups.push(Group.of(by_time[start..end]))
+      start = end
+    }
+  }
+
+  groups
+}
+
+fn Group.of(timed: [Entry]) -> Group {
+  claim is_permutation(result.entries, timed)
+
+  entries = timed.sorted_by(entry => Int(entry.file.kind()))
+  camera = entries[0].camera else panic("a file with a time has a camera")
+  Group { camera, stamp: time_of(entries[0]), entries }
+}
+
+pub spec fn times_in(groups: [Group], entry: Entry) -> Int {
+  groups.sum(each => each.entries.count_of(entry))
 }
 
 // With times of 0, 2 and 4 seconds, the middle file could belong with either of the others.

@@ -6,6 +6,7 @@ const max_camera_size = 64
 
 // `line` counts from the first line after LISTING. A `-` for the camera or the time makes it none.
 pub data Entry { line: Int, camera: Text?, stamp: Stamp?, file: File }
+  where stamp is none or camera is not none
 
 // Something that the photographer should know about a line of her listing.
 pub data Remark { line: Int, text: Text }
