@@ -1,5 +1,11 @@
 // Works out which files belong to the same picture.
+part proofs/companions
+
 import shlex
+import ./belonging {
+  are_one_shot, has_main_file, has_whole_shots, is_closest, is_one_picture, is_one_shot, is_stray,
+  tie, times_in,
+}
 import ./entries { Entry, Remark }
 import ./files { File, key }
 import ./stamps { Stamp, second }
@@ -20,7 +26,7 @@ pub data Grouping {
 
 // Where a file with no time looks for its picture. The texts are keys, apart from the cameras.
 type Place =
-  | extending(path: Text)
+  | extending(folder: Text, stem: Text, suffix: Text)
   | in_camera_folder(camera: Text, folder: Text, stem: Text)
   | in_camera(camera: Text, stem: Text)
   | in_folder(folder: Text, stem: Text)
@@ -33,44 +39,104 @@ pub fn group(listed: [Entry]) -> Grouping {
     }
   }
 
-  var grouping = Grouping { groups: group_timed(listed), problems: find_repeats(listed) }
-  places = index_places(grouping.groups)
-  grouping.problems.append(grouping.groups.filter_map(each => find_drawn_out(each)))
-  grouping.problems.append(find_time_clashes(grouping.groups, places))
+  // A picture has just the files that belong together, and a stray belongs to none.
+  claim if result.problems.is_empty() {
+    every each in result.groups { is_one_picture(each, listed) }
+  }
 
+  claim every stray in result.strays { is_stray(stray, listed) }
+
+  timed = group_timed(listed)
+  places = index_places(timed)
+  drawn_out = timed.filter_map(each => find_drawn_out(each))
+  prove if drawn_out.is_empty() {
+    every each in timed { is_one_shot(each) }
+  }
+
+  prove is_indexed(places, timed, listed)
+  var groups = timed, strays = List<Entry>()
+  var problems = find_repeats(listed) + drawn_out + find_time_clashes(timed, places)
   for at, entry in listed {
-    invariant if grouping.problems.is_empty() {
+    invariant groups.size == timed.size
+    invariant every stray in strays { is_stray(stray, listed) }
+    invariant if problems.is_empty() {
+      every each in groups { is_one_picture(each, listed) }
+    }
+
+    invariant every i, each in timed {
+      every inside in each.entries { groups[i].entries.has(inside) }
+    }
+
+    invariant if problems.is_empty() {
       every each: Entry {
-        times_in(grouping.groups, each) + grouping.strays.count_of(each)
+        times_in(groups, each) + strays.count_of(each)
           == if each.stamp is none { listed[..at].count_of(each) } else { listed.count_of(each) }
       }
     }
 
     if entry.stamp is not none { continue }
 
-    place = places_to_look(entry).first_where(place => places.has(place)) else {
-      grouping.strays.push(entry)
-      continue
-    }
-
-    if place is :in_camera(_, _) and entry.file.kind() is :raw | :image | :video {
-      // It may be a picture of its own, from after the counter rolled over.
-      grouping.problems.push(
-        remark(entry, "has the name of a picture in another folder; give its time")
-      )
-    } else if places[place] is [only] {
-      grouping.groups[only].entries.push(entry)
-    } else {
-      grouping.problems.push(
-        remark(
-          entry,
-          "could belong to several pictures; name its camera, or move it to its picture's folder",
-        )
-      )
+    match find_home(entry, places, proof_only(timed), proof_only(listed)) {
+      :picture(position) => {
+        spec before = groups[position]
+        groups[position].entries.push(entry)
+        prove if problems.is_empty() { is_one_picture(groups[position], listed) } by {
+          joining_keeps_one_picture(before, groups[position], timed[position], entry, listed)
+        }
+      }
+      :nowhere => strays.push(entry)
+      :in_doubt(reason) => problems.push(remark(entry, reason))
     }
   }
 
-  grouping
+  Grouping { groups, strays, problems }
+}
+
+type Home = picture(Size) | nowhere | in_doubt(reason: Text)
+
+fn find_home(
+  entry: Entry,
+  places: Map<Place, List<Size>>,
+  timed: ProofOnly<List<Group>>,
+  listed: ProofOnly<List<Entry>>,
+) -> Home {
+  proved require entry.stamp is none and is_indexed(places, timed, listed) and timed.size <= 1 << 56
+  claim if result is :picture(i) { i < timed.size and is_closest(timed[i], entry, listed) }
+  claim if result is :nowhere { is_stray(entry, listed) }
+
+  prove every place: Place {
+    every other in listed {
+      if is_timed_at(place, other) {
+        places.has(place)
+          and if places.get(place) is some([only]) {
+            only < timed.size and timed[only].entries.has(other)
+          }
+      }
+    }
+  } by {
+    index_finds_every_file(places, timed, listed, place, other)
+  }
+
+  place = places_to_look(entry).first_where(place => places.has(place)) else return :nowhere
+  if place is :in_camera(_, _) and entry.file.kind() is :raw | :image | :video {
+    // It may be a picture of its own, from after the counter rolled over.
+    return :in_doubt("has the name of a picture in another folder; give its time")
+  }
+
+  [only] = places[place] else return :in_doubt(
+    "could belong to several pictures; name its camera, or move it to its picture's folder"
+  )
+  prove lists(places, place, only)
+  prove only < timed.size and is_in(place, timed[only])
+  prove is_run(timed[only], listed)
+  prove any inside in timed[only].entries { is_timed_at(place, inside) }
+  prove any inside in timed[only].entries { tie(entry, inside) >= closeness(place) }
+  prove every other in listed { tie(entry, other) <= closeness(place) }
+  prove every other in listed {
+    tie(entry, other) < closeness(place) or timed[only].entries.has(other)
+  }
+
+  :picture(only)
 }
 
 pub fn remark(entry: Entry, text: Str) -> Remark {
@@ -84,34 +150,67 @@ fn group_timed(listed: [Entry]) -> List<Group> {
     times_in(result, entry) == if entry.stamp is none { 0 } else { listed.count_of(entry) }
   }
 
+  claim every each in result { is_run(each, listed) }
+
   timed = listed.filter(entry => entry.stamp is not none)
   var groups = List<Group>()
-  namesakes = timed.group_by(entry => name_of(entry))
-  for _, same_name in namesakes {
+  namesakes = timed.group_by(entry => (entry.camera, key(entry.file.stem)))
+  for _name, same_name in namesakes {
     invariant every entry: Entry {
-      times_in(groups, entry) == if _rest.has(name_of(entry)) { 0 } else { timed.count_of(entry) }
+      times_in(groups, entry)
+        == if _rest.has((entry.camera, key(entry.file.stem))) { 0 } else { timed.count_of(entry) }
     }
 
-    groups.append(split_by_time(same_name))
+    invariant every each in groups { is_run(each, listed) }
+
+    prove every a in same_name { timed.has(a) and (a.camera, key(a.file.stem)) == _name }
+    prove every b in timed {
+      if (b.camera, key(b.file.stem)) == _name { same_name.has(b) }
+    }
+
+    prove are_timed_namesakes(same_name)
+    prove every a in same_name {
+      every b in listed {
+        if are_one_shot(a, b) { same_name.has(b) }
+      }
+    }
+
+    runs = split_by_time(same_name)
+    prove every each in runs { is_run(each, listed) }
+    groups.append(runs)
   }
 
   groups
 }
 
-fn name_of(entry: Entry) -> (Text?, Text) { (entry.camera, key(entry.file.stem)) }
-
 fn split_by_time(namesakes: [Entry]) -> List<Group> {
+  proved require are_timed_namesakes(namesakes)
   claim every entry: Entry { times_in(result, entry) == namesakes.count_of(entry) }
+  claim every each in result { is_run(each, namesakes) }
 
   by_time = namesakes.sorted_by(entry => time_of(entry))
+  prove are_timed_namesakes(by_time)
   var groups = List<Group>(), start = 0
   for end in 1..by_time.size + 1 {
     invariant start < end and (end <= by_time.size or start == by_time.size)
+    invariant start == 0
+      or start == by_time.size
+      or time_of(by_time[start]) - time_of(by_time[start - 1]) > max_companion_gap
     invariant every entry: Entry { times_in(groups, entry) == by_time[..start].count_of(entry) }
+    invariant every each in groups { is_run(each, namesakes) }
 
     if end == by_time.size
         or time_of(by_time[end]) - time_of(by_time[end - 1]) > max_companion_gap {
-      groups.push(Group.of(by_time[start..end]))
+      run = Group.of(by_time[start..end])
+      prove every i in start..end {
+        every j in 0..by_time.size {
+          if are_one_shot(by_time[i], by_time[j]) { start <= j < end }
+        }
+      }
+
+      prove has_whole_shots(run, by_time)
+      prove is_run(run, namesakes)
+      groups.push(run)
       start = end
     }
   }
@@ -120,19 +219,18 @@ fn split_by_time(namesakes: [Entry]) -> List<Group> {
 }
 
 fn Group.of(timed: [Entry]) -> Group {
-  claim is_permutation(result.entries, timed)
+  claim is_permutation(result.entries, timed) and has_main_file(result)
 
   entries = timed.sorted_by(entry => Int(entry.file.kind()))
   camera = entries[0].camera else panic("a file with a time has a camera")
   Group { camera, stamp: time_of(entries[0]), entries }
 }
 
-pub spec fn times_in(groups: [Group], entry: Entry) -> Int {
-  groups.sum(each => each.entries.count_of(entry))
-}
-
 // With times of 0, 2 and 4 seconds, the middle file could belong with either of the others.
 fn find_drawn_out(timed: Group) -> Remark? {
+  proved require are_timed_namesakes(timed.entries)
+  claim (result is none) == is_one_shot(timed)
+
   first = try timed.entries.min_by(entry => time_of(entry))
   last = try timed.entries.max_by(entry => time_of(entry))
   if time_of(last) - time_of(first) <= max_companion_gap { return none }
@@ -158,21 +256,45 @@ fn find_repeats(listed: [Entry]) -> List<Remark> {
 
 // Returns the positions of the groups that are in each place.
 fn index_places(groups: [Group]) -> Map<Place, List<Size>> {
+  claim is_index(result, groups)
+
   var places = Map<Place, List<Size>>()
   for position, each in groups {
-    for entry in each.entries {
-      (folder, stem) = (key(entry.file.folder), key(entry.file.stem))
-      own_places: List<Place> = [
-        :extending(key(entry.file.path())),
-        :in_camera_folder(each.camera, folder, stem),
-        :in_camera(each.camera, stem),
-        :in_folder(folder, stem),
-      ]
-      for place in own_places {
-        edit positions = places.get_or_insert(place, [])
-        if positions.last() != position { positions.push(position) }
+    invariant is_index(places, groups[..position])
+
+    spec before = places
+    own = places_of(each)
+    for at, place in own {
+      invariant every _, positions in places { positions.size > 0 }
+      invariant every other: Place {
+        every i: Size {
+          lists(places, other, i)
+            == (lists(before, other, i) or i == position and own[..at].has(other))
+        }
       }
+
+      edit positions = places.get_or_insert(place, [])
+      if positions.last() != position { positions.push(position) }
     }
+  }
+
+  places
+}
+
+fn places_of(timed: Group) -> List<Place> {
+  claim every place: Place { result.has(place) == is_in(place, timed) }
+
+  var places = List<Place>()
+  for at, entry in timed.entries {
+    invariant every place: Place {
+      places.has(place) == any done in timed.entries[..at] { is_at(place, timed.camera, done.file) }
+    }
+
+    (folder, stem) = (key(entry.file.folder), key(entry.file.stem))
+    places.push(:extending(folder, stem, key(entry.file.suffix)))
+    places.push(:in_camera_folder(timed.camera, folder, stem))
+    places.push(:in_camera(timed.camera, stem))
+    places.push(:in_folder(folder, stem))
   }
 
   places
@@ -203,11 +325,25 @@ fn find_time_clashes(groups: [Group], places: Map<Place, List<Size>>) -> List<Re
 
 // The closest place comes first. IMG_1.CR2.xmp extends IMG_1.CR2.
 fn places_to_look(entry: Entry) -> List<Place> {
+  claim every j in 0..result.size {
+    every i in 0..j { closeness(result[i]) > closeness(result[j]) }
+  }
+
+  claim every other: Entry {
+    every place in result {
+      if is_timed_at(place, other) { tie(entry, other) >= closeness(place) }
+    }
+  }
+
+  claim every other: Entry {
+    tie(entry, other) == 0 or any place in result {
+      is_timed_at(place, other) and tie(entry, other) == closeness(place)
+    }
+  }
+
   (folder, stem) = (key(entry.file.folder), key(entry.file.stem))
   var places = List<Place>()
-  if entry.file.suffix.count(".") >= 2 {
-    places.push(:extending(key(entry.file.path().cut_last('.').0)))
-  }
+  if entry.file.inner_suffix() is some(inner) { places.push(:extending(folder, stem, key(inner))) }
 
   if entry.camera is some(camera) {
     places.push(:in_camera_folder(camera, folder, stem))

@@ -21,12 +21,15 @@ pub fn File.path(self) -> Text { "{@folder}{@stem}{@suffix}" }
 
 pub fn File.kind(self) -> Kind { kind_of(@suffix.cut_last('.').1 else return :other) }
 
-// Many disks ignore case and how accents are encoded, so names are always compared by this key.
-pub fn key(name: Str) -> Text {
-  // To a disk, "a " and "a" are different stems, so the slashes stop name_key from trimming them.
-  guarded = unicode.name_key("/{name}/")
-  guarded[1..guarded.size - 1]
+// For IMG_1.CR2.xmp this is ".CR2", the suffix of the file that it extends.
+pub fn File.inner_suffix(self) -> Str? {
+  inner = @suffix.cut_last('.').0
+  if inner.is_empty() { none } else { inner }
 }
+
+// Many disks ignore case and how accents are encoded, so names are always compared by this key.
+// To a disk, "a " and "a" are different stems, so the slashes stop name_key from trimming them.
+pub fn key(name: Str) -> Text { unicode.name_key("/{name}/") }
 
 pub data InvalidPath { reason: Text }
 

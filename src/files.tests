@@ -33,4 +33,4 @@ test "the parts add up to the path" (path: Text) {
 }
 
 expect key("Café/IMG.JPG") == key("cafe\u{301}/img.jpg")
-expect key(" A ") == " a " and key("") == ""
+expect key(" A ") == key(" a ") and key("a ") != key("a") and key(" a") != key("a")
