@@ -1,7 +1,6 @@
 // Works out which files belong to the same picture.
 part proofs/companions
 
-import shlex
 import ./belonging {
   are_one_shot, has_main_file, has_whole_shots, is_closest, is_one_picture, is_one_shot, is_stray,
   tie, times_in,
@@ -139,9 +138,7 @@ fn find_home(
   :picture(only)
 }
 
-pub fn remark(entry: Entry, text: Str) -> Remark {
-  Remark { line: entry.line, text: "{shlex.quote(entry.file.path())} {text}" }
-}
+pub fn remark(entry: Entry, text: Str) -> Remark { Remark.on(entry.line, entry.file, text) }
 
 // The folder doesn't count, since raw files and JPEGs often go to different cards. The time does,
 // since a camera uses a name again when its counter rolls over.

@@ -1,4 +1,5 @@
 // One line of a listing: CAMERA TIME PATH.
+import shlex
 import ./files { File }
 import ./stamps { Stamp }
 
@@ -10,6 +11,10 @@ pub data Entry { line: Int, camera: Text?, stamp: Stamp?, file: File }
 
 // Something that the photographer should know about a line of her listing.
 pub data Remark { line: Int, text: Text }
+
+pub fn Remark.on(line: Int, file: File, text: Str) -> Remark {
+  Remark { line, text: "{shlex.quote(file.path())} {text}" }
+}
 
 // The fields are separated by tabs, if the line has any, and otherwise by spaces. The path is the
 // rest of the line, so it needs no quotes.

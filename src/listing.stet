@@ -1,6 +1,6 @@
 // The pictures that a session is about.
 import shlex
-import ./companions
+import ./companions { Group }
 import ./entries { Entry, Remark }
 import ./files { File, key }
 import ./refusal { Refusal }
@@ -11,8 +11,8 @@ pub const max_files = 50_000
 pub const max_cameras = 32
 const max_remarks_shown = 20
 
-// The main file comes first in `files`.
-pub data Picture { camera: Size, stamp: Stamp, files: List<File> }
+// The main file comes first in `files`, and is on `line` of the listing.
+pub data Picture { camera: Size, stamp: Stamp, line: Int, files: List<File> } where files.size > 0
 
 pub type Listing {
   pub readonly cameras: List<Text>,  // in the order that the listing first names them
@@ -24,6 +24,7 @@ pub type Listing {
   by_path: Map<Text, Size> = Map(),
   by_name: Map<Text, List<Size>> = Map(),
 }
+  claim shooting_order.is_in_order(@pictures)
 
 // `unreadable` has the lines that couldn't be parsed, so that one refusal can show every problem.
 pub fn Listing.new(listed: [Entry], unreadable: [Remark]) -> Listing fails Refusal {
@@ -38,21 +39,26 @@ pub fn Listing.new(listed: [Entry], unreadable: [Remark]) -> Listing fails Refus
   }
 
   cameras = cameras_of(listed)
-  var pictures = List<Picture>()
-  var notes = grouping.strays.map(
+  pictures = shooting_order.sorted(grouping.groups.map(group => Picture.of(group, cameras)))
+  steps_back = pictures
+    .chunks_by(picture => picture.camera)
+    .filter_map(roll => shooting_order.find_step_back(roll))
+  notes = steps_back.reversed() + grouping.strays.map(
     stray => companions.remark(stray, "has no time and no picture, so it keeps its name")
   )
-  for camera, name in cameras {
-    roll = shooting_order.sorted(grouping.groups.filter(group => group.camera == name))
-    if shooting_order.find_step_back(roll) is some(note) { notes.insert(0, note) }
-    for group in roll {
-      pictures.push(Picture { camera, stamp: group.stamp, files: group.entries.map(e => e.file) })
-    }
-  }
 
   var listing = Listing { cameras, pictures, strays: grouping.strays.map(e => e.file), notes }
   listing.index_files()
   listing
+}
+
+fn Picture.of(group: Group, cameras: [Text]) -> Picture {
+  Picture {
+    camera: cameras.find(group.camera) else panic("a group's camera has a file with a time"),
+    stamp: group.stamp,
+    line: group.entries[0].line,
+    files: group.entries.map(entry => entry.file),
+  }
 }
 
 fn cameras_of(listed: [Entry]) -> List<Text> fails Refusal {

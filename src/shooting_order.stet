@@ -1,25 +1,85 @@
-// Puts one camera's pictures in the order that it took them.
-import ./companions { Group }
+// Puts each camera's pictures in the order that it took them.
 import ./entries { Remark }
+import ./listing { Picture }
 
 // A camera's frame counter goes from 9999 back to 0001.
 const counter_size = 10_000
 const near_rollover = 1000
 
 // The clock decides. In a burst that shares one stamp the frame numbers do, and then the listing.
-pub fn sorted(groups: [Group]) -> List<Group> {
-  var ordered = List<Group>()
-  for burst in groups.sorted_by(group => group.stamp).chunks_by(group => group.stamp) {
-    rolls_over = burst.any(group => frame(group) is some(number) and is_before_rollover(number))
-    ordered.append(burst.sorted_by(group => (rank(group, rolls_over), group.entries[0].line)))
+pub fn sorted(pictures: [Picture]) -> List<Picture> {
+  claim is_permutation(result, pictures) and is_in_order(result)
+
+  rolling_over = bursts_rolling_over(pictures)
+  ordered = pictures.sorted_by(picture => {
+    rolls_over = rolling_over.has((picture.camera, picture.stamp))
+    (picture.camera, picture.stamp, rank(picture, rolls_over), picture.line)
+  })
+
+  prove every each in ordered {
+    is_rolling_over(each.camera, each.stamp, ordered) == rolling_over.has((each.camera, each.stamp))
+  }
+
+  prove every each in ordered {
+    rank(each, rolling_over.has((each.camera, each.stamp))) == (frame_count(each, ordered) else -1)
   }
 
   ordered
 }
 
+// The pictures go camera by camera, and each camera's are in shooting order.
+pub spec fn is_in_order(pictures: [Picture]) -> Bool {
+  every j, later in pictures {
+    every earlier in pictures[..j] { may_precede(earlier, later, pictures) }
+  }
+}
+
+spec fn may_precede(a: Picture, b: Picture, pictures: [Picture]) -> Bool {
+  if a.camera != b.camera { return a.camera < b.camera }
+  if a.stamp != b.stamp { return a.stamp < b.stamp }
+
+  match (frame_count(a, pictures), frame_count(b, pictures)) {
+    (some(x), some(y)) if x != y => x < y
+    (none, some(_)) => true
+    (some(_), none) => false
+    else => a.line <= b.line
+  }
+}
+
+// The frame number, as if the counter had gone on past 9999.
+spec fn frame_count(picture: Picture, pictures: [Picture]) -> Int? {
+  number = frame(picture) else return none
+  has_rolled = number < 1000 and is_rolling_over(picture.camera, picture.stamp, pictures)
+  if has_rolled { number + 10_000 } else { number }
+}
+
+spec fn is_rolling_over(camera: Int, stamp: Int, pictures: [Picture]) -> Bool {
+  any each in pictures {
+    each.camera == camera and each.stamp == stamp and frame(each) is some(n) and 9000 <= n <= 9999
+  }
+}
+
+// Returns the camera and stamp of each burst that has a frame from the end of the counter.
+fn bursts_rolling_over(pictures: [Picture]) -> Set<(Int, Int)> {
+  claim every camera: Int {
+    every stamp: Int {
+      result.has((camera, stamp)) == is_rolling_over(camera, stamp, pictures)
+    }
+  }
+
+  var bursts = Set<(Int, Int)>()
+  for picture in pictures {
+    if frame(picture) is some(number) and is_before_rollover(number) {
+      bursts.add((picture.camera, picture.stamp))
+    }
+  }
+
+  bursts
+}
+
 // Finds the first picture whose frame number went back although its time went forward, which is
-// what a clock that was set back leaves behind.
-pub fn find_step_back(ordered: [Group]) -> Remark? {
+// what a clock that was set back leaves behind. The pictures are one camera's.
+pub fn find_step_back(ordered: [Picture]) -> Remark? {
   for i in 1..ordered.size {
     (earlier, later) = (ordered[i - 1], ordered[i])
     if series(earlier) != series(later) { continue }
@@ -27,9 +87,10 @@ pub fn find_step_back(ordered: [Group]) -> Remark? {
     from = frame(earlier) else continue
     to = frame(later) else continue
     if to < from and not (is_before_rollover(from) and to < near_rollover) {
-      return companions.remark(
-        later.entries[0],
-        "has a lower number than line {earlier.entries[0].line} but a later time;"
+      return Remark.on(
+        later.line,
+        later.files[0],
+        "has a lower number than line {earlier.line} but a later time;"
           + " if the clock was changed, list the pictures after the change as another camera",
       )
     }
@@ -38,18 +99,29 @@ pub fn find_step_back(ordered: [Group]) -> Remark? {
   none
 }
 
-fn rank(group: Group, rolls_over: Bool) -> Int {
-  number = frame(group) else return -1
+fn rank(picture: Picture, rolls_over: Bool) -> Int {
+  number = frame(picture) else return -1
   if rolls_over and number < near_rollover { number + counter_size } else { number }
 }
 
 fn is_before_rollover(number: Int) -> Bool { counter_size - near_rollover <= number < counter_size }
 
 // The stem IMG_0042 is frame 42 of the series IMG_.
-fn series(group: Group) -> Str {
-  stem = group.entries[0].file.stem[..]
-  last = stem.bytes.find_last_where(byte => not byte.is_digit()) else return ""
-  stem[..last + 1]
+fn series(picture: Picture) -> [u8] {
+  stem = picture.files[0].stem.bytes
+  stem[..digits_start(stem)]
 }
 
-fn frame(group: Group) -> Int? { group.entries[0].file.stem[series(group).size..].to_int() }
+fn frame(picture: Picture) -> Int? {
+  claim if result is some(number) { number >= 0 }
+
+  stem = picture.files[0].stem.bytes
+  stem[digits_start(stem)..].to_int()
+}
+
+fn digits_start(stem: [u8]) -> Size {
+  claim result <= stem.size and every byte in stem[result..] { '0' <= byte <= '9' }
+  claim result == 0 or not '0' <= stem[result - 1] <= '9'
+
+  (stem.find_last_where(byte => not byte.is_digit()) else return 0) + 1
+}

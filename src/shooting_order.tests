@@ -1,9 +1,10 @@
-import ./helpers { entries_of }
+import random
+import ./helpers { listing_of }
 
-fn in_order(lines: [Str]) -> List<Group> { sorted(companions.group(entries_of(lines)).groups) }
+fn in_order(lines: [Str]) -> List<Picture> { listing_of(lines).pictures }
 
 fn stems(lines: [Str]) -> Text {
-  in_order(lines).map(group => group.entries[0].file.stem).join(" ")
+  in_order(lines).map(picture => picture.files[0].stem).join(" ")
 }
 
 test "the clock outranks the frame number" {
@@ -27,4 +28,48 @@ test "a clock that was set back is noticed, and a rollover isn't" {
 
   usual = in_order(["r5 10:00:00 I_9999.CR2", "r5 10:01:00 I_0002.CR2", "r5 10:02:00 C0001.MP4"])
   expect find_step_back(usual) is none
+}
+
+test "in a burst, a picture with no frame number comes first, and equal numbers follow the listing" {
+  expect stems(["r5 10:00:00 b7.CR2", "r5 10:00:00 a07.CR2", "r5 10:00:00 c.CR2"]) == "c b7 a07"
+}
+
+test "one burst's rollover doesn't disturb another" {
+  elsewhere = each("r5 10:00:01 I_9999.CR2", "z6 10:00:00 I_9999.CR2")
+  expect stems(["r5 10:00:00 I_1000.CR2", "r5 10:00:00 I_0999.CR2", elsewhere])
+    == "I_0999 I_1000 I_9999"
+}
+
+test "a counter with five digits doesn't roll over" {
+  expect stems(["r5 10:00:00 I_10001.CR2", "r5 10:00:00 I_10000.CR2", "r5 10:00:00 I_9999.CR2"])
+    == "I_9999 I_10000 I_10001"
+}
+
+test "however they're listed, pictures come out as their cameras shot them" (seed: u64) {
+  var rng = random.new(seed), lines = List<Text>(), shot = List<List<Text>>()
+  for camera in 0..3 {
+    var frame = [1, 95, 990, 8990, 9990][rng.below(5)], quarters = 0, paths = List<Text>()
+    (width, has_fractions) = (rng.below(2) * 4, rng.below(2) == 0)
+    for _ in 0..12 {
+      frame = (frame + rng.below(3)) % 9999 + 1
+      quarters += [0, 0, 1, 6][rng.below(4)]
+      time =
+        "10:00:{(quarters / 4).zero_pad(2)}.{if has_fractions { quarters % 4 * 25 } else { 0 }}"
+      stem = "{camera}/5D{rng.below(2)}_{frame.zero_pad(width)}"
+      lines.push("c{camera} {time} {stem}.CR2")
+      if rng.below(2) == 0 {
+        lines.push("c{camera} 10:00:{(quarters / 4 + 1).zero_pad(2)} {stem}.JPG")
+      }
+
+      paths.push("{stem}.CR2")
+    }
+
+    shot.push(paths)
+  }
+
+  rng.shuffle(edit lines)
+  rolls = in_order(lines.map(line => line[..]))
+    .chunks_by(picture => picture.camera)
+    .map(roll => roll.map(picture => picture.files[0].path()))
+  expect rolls.sorted() == shot
 }
