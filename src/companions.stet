@@ -44,6 +44,7 @@ pub fn group(listed: [Entry]) -> Grouping {
   }
 
   claim every stray in result.strays { is_stray(stray, listed) }
+  claim if result.problems.is_empty() { listed.all_distinct(entry => key(entry.file.path())) }
 
   timed = group_timed(listed)
   places = index_places(timed)
@@ -242,10 +243,22 @@ fn find_drawn_out(timed: Group) -> Remark? {
 fn time_of(entry: Entry) -> Stamp { entry.stamp else panic("only timed files were grouped") }
 
 fn find_repeats(listed: [Entry]) -> List<Remark> {
+  claim result.is_empty() == listed.all_distinct(entry => key(entry.file.path()))
+
   var first_lines = Map<Text, Int>(), problems = List<Remark>()
-  for entry in listed {
-    first_line = first_lines.get_or_insert(key(entry.file.path()), entry.line)
-    if first_line != entry.line { problems.push(remark(entry, "repeats line {first_line}")) }
+  for at, entry in listed {
+    invariant every seen: Text {
+      first_lines.has(seen) == any done in listed[..at] { key(done.file.path()) == seen }
+    }
+
+    invariant problems.is_empty() == listed[..at].all_distinct(done => key(done.file.path()))
+
+    path = key(entry.file.path())
+    if first_lines.get(path) is some(first_line) {
+      problems.push(remark(entry, "repeats line {first_line}"))
+    } else {
+      first_lines[path] = entry.line
+    }
   }
 
   problems

@@ -1,6 +1,9 @@
 // The pictures that a session is about.
+part proofs/listing
+
 import shlex
-import ./companions { Group }
+import ./belonging { is_one_picture, is_stray, times_in }
+import ./companions { Group, Grouping }
 import ./entries { Entry, Remark }
 import ./files { File, key }
 import ./refusal { Refusal }
@@ -25,11 +28,46 @@ pub type Listing {
   by_name: Map<Text, List<Size>> = Map(),
 }
   claim shooting_order.is_in_order(@pictures)
+  claim @cameras.all_distinct(name => name)
+  // No file is here twice, even under a path that differs in case.
+  claim files_in(@pictures, @strays).all_distinct(file => key(file.path()))
+
+pub spec fn files_in(pictures: [Picture], strays: [File]) -> [File] {
+  pictures.flat_map(picture => picture.files) + strays
+}
+
+spec fn stands_for(picture: Picture, group: Group, cameras: [Text]) -> Bool {
+  picture.files == group.entries.map(entry => entry.file)
+    and cameras.get(picture.camera) == group.camera
+    and picture.stamp == group.stamp
+    and picture.line == group.entries.first()?.line
+}
 
 // `unreadable` has the lines that couldn't be parsed, so that one refusal can show every problem.
 pub fn Listing.new(listed: [Entry], unreadable: [Remark]) -> Listing fails Refusal {
-  grouping = companions.group(listed)
-  problems = unreadable + grouping.problems
+  // Each listed file is in exactly one picture or among the strays, and nothing else is.
+  claim if succeeds {
+    unreadable.is_empty()
+      and is_permutation(files_in(result.pictures, result.strays), listed.map(entry => entry.file))
+  }
+
+  // A picture has just the files that belong together, and a stray belongs to none.
+  claim if succeeds {
+    every picture in result.pictures {
+      any group: Group {
+        is_one_picture(group, listed) and stands_for(picture, group, result.cameras)
+      }
+    }
+  }
+
+  claim if succeeds {
+    every stray in result.strays {
+      any entry in listed { entry.file == stray and is_stray(entry, listed) }
+    }
+  }
+
+  Grouping { groups, strays: unplaced, problems: doubts } = companions.group(listed)
+  problems = unreadable + doubts
   if not problems.is_empty() {
     fail Refusal {
       code: :listing,
@@ -39,20 +77,30 @@ pub fn Listing.new(listed: [Entry], unreadable: [Remark]) -> Listing fails Refus
   }
 
   cameras = cameras_of(listed)
-  pictures = shooting_order.sorted(grouping.groups.map(group => Picture.of(group, cameras)))
+  unsorted = groups.map(group => Picture.of(group, cameras))
+  pictures = shooting_order.sorted(unsorted)
+  strays = unplaced.map(entry => entry.file)
+  proof keeps_every_file(listed, groups, unplaced, unsorted, pictures)
+  proof permutation_distinct(
+    files_in(pictures, strays),
+    listed.map(entry => entry.file),
+    file => key(file.path()),
+  )
   steps_back = pictures
     .chunks_by(picture => picture.camera)
     .filter_map(roll => shooting_order.find_step_back(roll))
-  notes = steps_back.reversed() + grouping.strays.map(
+  notes = steps_back.reversed() + unplaced.map(
     stray => companions.remark(stray, "has no time and no picture, so it keeps its name")
   )
 
-  var listing = Listing { cameras, pictures, strays: grouping.strays.map(e => e.file), notes }
+  var listing = Listing { cameras, pictures, strays, notes }
   listing.index_files()
   listing
 }
 
 fn Picture.of(group: Group, cameras: [Text]) -> Picture {
+  claim stands_for(result, group, cameras)
+
   Picture {
     camera: cameras.find(group.camera) else panic("a group's camera has a file with a time"),
     stamp: group.stamp,
