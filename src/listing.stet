@@ -154,6 +154,15 @@ pub fn Listing.find(self, name: Str) -> Size fails Refusal {
   }
 }
 
+pub fn Listing.path_keys(self) -> Set<Text> {
+  claim every path: Text {
+    result.has(path) == any file in files_in(@pictures, @strays) { key(file.path()) == path }
+  }
+
+  all = @pictures.flat_map(picture => copy picture.files) + @strays
+  Set.of(all.map(file => key(file.path())))
+}
+
 // This leaves out the strays.
 pub fn Listing.file_count(self) -> Int { @pictures.sum(picture => picture.files.size) }
 

@@ -5,6 +5,7 @@ import ./evidence { Evidence }
 import ./files { File, key }
 import ./listing { Listing }
 import ./refusal { Refusal }
+import ./renames { overwrites_nothing, planned }
 
 const max_prefix_size = 64
 const reserved_in_names = ascii_set("./\\:*?\"<>|")
@@ -40,6 +41,10 @@ pub fn Plan.new(known: Evidence, prefix: Prefix, pause: Pause) -> Plan fails Ref
     is_chronological(known, result.slots.map(slot => slot.picture))
   }
 
+  claim if succeeds {
+    overwrites_nothing(known.listing.value, planned(known.listing.value, result))
+  }
+
   order = chronological(known)
   times = order.map(picture => known.time_of(picture))
   parts = divide(times, pause)
@@ -52,14 +57,22 @@ pub fn Plan.new(known: Evidence, prefix: Prefix, pause: Pause) -> Plan fails Ref
     base: numbered("{prefix}-{parts[i].zero_pad(part_width)}", i + 1, number_width),
   })
 
-  if find_taken(known.listing.value, slots) is some(file) {
-    fail Refusal {
-      code: :taken,
-      message: "{shlex.quote(file.path())} already has one of these names; choose another prefix",
-    }
+  listed = known.listing.value
+  if find_taken(listed, slots) is some(file) { fail taken(file.path()) }
+
+  plan = Plan { slots }
+  if renames.find_overwrite(listed, renames.forward(listed, plan)) is some(rename) {
+    fail taken(rename.to.path())
   }
 
-  Plan { slots }
+  plan
+}
+
+fn taken(path: Str) -> Refusal {
+  Refusal {
+    code: :taken,
+    message: "{shlex.quote(path)} already has one of these names; choose another prefix",
+  }
 }
 
 pub fn Plan.part_count(self) -> Int { @slots[@slots.size - 1].part }

@@ -1,6 +1,6 @@
 // The list of renames that carries out a plan, and the list that undoes it.
-import ./files { File }
-import ./listing { Listing }
+import ./files { File, key }
+import ./listing { Listing, files_in }
 import ./naming { Plan }
 
 pub data Rename { from: File, to: File }
@@ -20,13 +20,23 @@ pub fn forward(listed: Listing, plan: Plan) -> List<Rename> {
     }
   }
 
-  renames = plan.slots.flat_map(slot => listed.pictures[slot.picture].files.map(from => Rename {
+  claim result == planned(listed, plan)
+
+  plan.slots.flat_map(slot => listed.pictures[slot.picture].files.map(from => Rename {
     from,
     to: File { ..from, stem: slot.base },
   }))
+}
 
-  if not is_safe(listed, renames) { panic("a rename would overwrite a file") }
-  renames
+pub spec fn planned(listed: Listing, plan: Plan) -> [Rename] {
+  plan.slots.flat_map(slot => files_of(listed, slot.picture).map(from => Rename {
+    from,
+    to: File { folder: from.folder, stem: slot.base, suffix: from.suffix },
+  }))
+}
+
+spec fn files_of(listed: Listing, picture: Size) -> [File] {
+  if picture < listed.pictures.size { listed.pictures[picture].files } else { [] }
 }
 
 spec fn gives(rename: Rename, base: Str) -> Bool {
@@ -44,14 +54,31 @@ pub fn backward(renames: [Rename]) -> List<Rename> {
   renames.reversed().map(rename => Rename { from: rename.to, to: rename.from })
 }
 
+// No new path is a listed file's or another rename's, even on a disk that ignores case.
+pub spec fn overwrites_nothing(listed: Listing, renames: [Rename]) -> Bool {
+  renames.all_distinct(rename => key(rename.to.path())) and every rename in renames {
+    every file in files_in(listed.pictures, listed.strays) {
+      key(file.path()) != key(rename.to.path())
+    }
+  }
+}
+
 // Naming has already ruled out a clash of stems. This checks the whole paths, because a mistake
 // here would destroy a picture.
-fn is_safe(listed: Listing, renames: [Rename]) -> Bool {
-  var paths = Set.of(listed.strays.map(file => files.key(file.path())))
-  for rename in renames {
-    if not paths.add(files.key(rename.from.path())) { return false }
-    if not paths.add(files.key(rename.to.path())) { return false }
+pub fn find_overwrite(listed: Listing, renames: [Rename]) -> Rename? {
+  claim (result is none) == overwrites_nothing(listed, renames)
+
+  var paths = listed.path_keys()
+  for at, rename in renames {
+    invariant overwrites_nothing(listed, renames[..at])
+    invariant every path: Text {
+      paths.has(path)
+        == ((any file in files_in(listed.pictures, listed.strays) { key(file.path()) == path })
+          or any done in renames[..at] { key(done.to.path()) == path })
+    }
+
+    if not paths.add(key(rename.to.path())) { return rename }
   }
 
-  true
+  none
 }

@@ -50,9 +50,9 @@ fn rename(from: Str, to: Str) -> Rename { Rename { from: files.parse(from), to: 
 
 test "the check rejects a rename onto any other file" {
   listed = listing_of(["a 10:00:00 a.JPG", "a 10:00:01 b.JPG", "- - stray.txt"])
-  expect is_safe(listed, [rename("a.JPG", "1.JPG"), rename("b.JPG", "2.JPG")])
-  expect not is_safe(listed, [
+  expect find_overwrite(listed, [rename("a.JPG", "1.JPG"), rename("b.JPG", "2.JPG")]) is none
+  expect find_overwrite(listed, [
     rename("a.JPG", each("2.jpg", "B.JPG", "stray.txt")),
     rename("b.JPG", "2.JPG"),
-  ])
+  ]) is not none
 }

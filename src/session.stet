@@ -7,7 +7,7 @@ import ./listing { Listing }
 import ./naming { Pause, Plan, Prefix, is_chronological }
 import ./questions { Survey }
 import ./refusal { Refusal }
-import ./renames
+import ./renames { overwrites_nothing, planned }
 import ./replies
 
 const max_clues = 1000
@@ -24,6 +24,10 @@ pub type Session {
   // Names that can be confirmed follow the clues as they are now.
   claim if @plan is some(plan) {
     is_chronological(@evidence, plan.value.slots.map(slot => slot.picture))
+  }
+  // They overwrite nothing, so CONFIRM has nothing left to check.
+  claim if @plan is some(plan) {
+    overwrites_nothing(@evidence.listing.value, planned(@evidence.listing.value, plan.value))
   }
 
 pub fn Session.new(take listed: Listing) -> Session { Session { evidence: Evidence(listed) } }

@@ -161,3 +161,20 @@ test "sidecars that differ only in an inner extension get different names" {
   expect session.lines("CONFIRM", "rename")[2..]
     == ["rename a.jpg.xmp w-01-0001.jpg.xmp", "rename a.CR2.jpg.xmp w-01-0001.CR2.jpg.xmp"]
 }
+
+// To a disk that ignores case, the ligature is "ff". To the server it isn't an extension, so the
+// stems differ although the paths clash.
+test "names that would overwrite a file are refused, and the session keeps its clues" {
+  var session = Session(listing_of([
+    "r5 10:00:00 a.tiff.jpg",
+    "z6 10:00:00 b.NEF",
+    "- - w-01-0001.ti\u{fb00}.jpg",
+  ]))
+  _ = session.say("BEFORE a b")
+  expect session.say("NAME w")
+    == "ERR taken w-01-0001.tiff.jpg already has one of these names; choose another prefix\n"
+  expect session.say("CONFIRM").starts_with("ERR state")
+  expect session.say("CLUES").ends_with("OK 1 clue\n")
+  _ = session.say("NAME v")
+  expect session.say("CONFIRM").ends_with("OK 2 files to rename\n")
+}
