@@ -83,7 +83,7 @@ pub spec fn is_chronological(known: Evidence, order: [Size]) -> Bool {
     and every clue in known.clues { follows(clue, order) }
 }
 
-spec fn has_each_once(listed: Listing, order: [Size]) -> Bool {
+pub spec fn has_each_once(listed: Listing, order: [Size]) -> Bool {
   order.size == listed.pictures.size
     and (every picture in order { picture < listed.pictures.size })
     and (every picture in 0..listed.pictures.size { order.has(picture) })

@@ -41,7 +41,7 @@ proof fn counts_entries(groups: [Group], entry: Entry) {
   claim groups.flat_map(group => group.entries).count_of(entry) == times_in(groups, entry)
 }
 
-proof fn counts_files(pictures: [Picture], file: File) {
+pub proof fn counts_files(pictures: [Picture], file: File) {
   claim pictures.flat_map(picture => picture.files).count_of(file)
     == pictures.sum(picture => picture.files.count_of(file))
 }
