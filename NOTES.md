@@ -35,7 +35,7 @@
 **Names**
 - A base name is PREFIX-PART-NUMBER. The number runs on through the parts, and both grow wider if they have to.
 - A prefix has at most 64 bytes, no leading `-`, no space at either end, and none of `. / \ : * ? " < > |`.
-- A prefix is refused if a listed file already has one of its base names, or one of its new paths, so the renames are safe in any order.
+- A prefix is refused if a listed file, or a folder that one is in, already has one of its base names, or one of its new paths, so the renames are safe in any order.
 - Names can be confirmed while pairs are still in doubt. The reply to NAME says how many.
 
 **Connections**

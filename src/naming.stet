@@ -58,7 +58,7 @@ pub fn Plan.new(known: Evidence, prefix: Prefix, pause: Pause) -> Plan fails Ref
   })
 
   listed = known.listing.value
-  if find_taken(listed, slots) is some(file) { fail taken(file.path()) }
+  if find_taken(listed, slots) is some(path) { fail taken(path) }
 
   plan = Plan { slots }
   if renames.find_overwrite(listed, renames.forward(listed, plan)) is some(rename) {
@@ -144,11 +144,27 @@ fn divide(times: [Int], pause: Pause) -> List<Int> {
 
 // If no new name is in use, the renames are safe in any order, and so is stopping halfway. Stems
 // are compared, and not paths, so that a stray can't turn into some picture's companion either.
-fn find_taken(listed: Listing, slots: [Slot]) -> File? {
+// A folder counts too, since a file that's renamed to a folder's path would be moved into it.
+fn find_taken(listed: Listing, slots: [Slot]) -> Text? {
   bases = Set.of(slots.map(slot => key(slot.base)))
   for picture in listed.pictures {
-    if picture.files.first_where(file => bases.has(key(file.stem))) is some(file) { return file }
+    for file in picture.files {
+      if find_base_in(file, bases) is some(path) { return path }
+    }
   }
 
-  listed.strays.first_where(file => bases.has(key(file.stem)))
+  listed.strays.filter_map(file => find_base_in(file, bases)).first()
+}
+
+// Returns the path of the file, or of a folder that it's in, if that has one of the base names.
+fn find_base_in(file: File, bases: Set<Text>) -> Text? {
+  if bases.has(key(file.stem)) { return file.path() }
+
+  var end = 0
+  for name in file.folder.split('/') {
+    end += name.size + 1
+    if name.has('-') and bases.has(key(name.cut('.').0)) { return file.folder[..end] }
+  }
+
+  none
 }

@@ -61,3 +61,18 @@ test "sorted by name, pictures follow their cameras and the clues" (
     if clue.relation is :before { expect bases[clue.first] < bases[clue.other] }
   }
 }
+
+test "a prefix is refused if a listed file's folder has one of its names" {
+  (other, folder) = each(
+    ("a 10:00:01 w-01-0001/b.JPG", "w-01-0001/"),
+    ("- - /x/W-01-0001.JPG/y/b.txt", "/x/W-01-0001.JPG/"),
+  )
+  known = Evidence(listing_of(["a 10:00:00 a", "a 10:00:00 a.JPG", other]))
+  reply = names(known, 60 * second).join(" ") catch refusal { refusal.reply() }
+  expect reply.starts_with("ERR taken {folder} already")
+}
+
+test "a folder may have the prefix as its name" {
+  known = Evidence(listing_of(["a 10:00:00 w/w-01/a.JPG"]))
+  expect names(known, 60 * second) == ["w-01-0001 w/w-01/a.JPG"]
+}
