@@ -1,8 +1,6 @@
 // The wording of replies. Each line begins with a keyword, so that a program can pick lines out.
 import shlex
 import ./clues { Clue, Conflict, usual_tolerance }
-import ./evidence { Evidence }
-import ./limits { Range }
 import ./listing { Listing }
 import ./naming { Plan, Slot }
 import ./questions { Survey }
@@ -59,38 +57,6 @@ pub fn conflict(listed: Listing, found: Conflict) -> Refusal {
     message: "that contradicts {rivals}",
     details: found.clues.map(each => clue(listed, each)) + [reason],
   }
-}
-
-// Each clock is compared with the first camera's, or else with the first one that a clue ties it
-// to.
-pub fn clocks(known: Evidence) -> List<Text> {
-  listed = known.listing.value
-  lags = List.filled_by(listed.cameras.size, camera => known.lags(camera))
-  List.filled_by(listed.cameras.size, camera => {
-    name = listed.camera_label(camera)
-    if camera == 0 { return "clock {name} is the reference" }
-
-    // How far the other clock lags behind this one is how far this one is ahead.
-    other = lags[camera][..camera].find_where(lag => lag.low is not none or lag.high is not none)
-      else return "clock {name} is unknown"
-    "clock {name} is {error(lags[camera][other])} from {listed.camera_label(other)}"
-  })
-}
-
-// The ends are rounded outward to whole seconds, so the range stays true.
-fn error(ahead: Range) -> Text {
-  low = ahead.low.map(micros => signed(micros.floor_div(second)))
-  high = ahead.high.map(micros => signed(micros.ceil_div(second)))
-  match (low, high) {
-    (some(from), some(to)) => "{from} to {to}"
-    (some(from), none) => "{from} or more"
-    (none, some(to)) => "{to} or less"
-    (none, none) => "any amount"
-  }
-}
-
-fn signed(seconds: Int) -> Text {
-  "{if seconds < 0 { "-" } else { "+" }}{format_length(seconds.abs() * second)}"
 }
 
 pub fn doubt(found: Survey) -> Text {

@@ -1,5 +1,6 @@
 // What a session knows once it has a listing, and how each request changes that. Nothing here waits
 // or touches the network.
+import ./clocks
 import ./clues { Relation, usual_tolerance }
 import ./commands { Answer, Request }
 import ./evidence { Evidence }
@@ -41,7 +42,7 @@ fn Session.survey(self) -> Survey { questions.survey(@evidence, @skipped) }
 // What's in doubt, and the next question.
 fn Session.prompt(self) -> List<Text> { replies.survey(@listing(), @survey(), 1) }
 
-fn Session.progress(self) -> List<Text> { replies.clocks(@evidence) + @prompt() }
+fn Session.progress(self) -> List<Text> { clocks.describe(@evidence) + @prompt() }
 
 // The reply to the listing.
 pub fn Session.introduce(self) -> Text {
@@ -64,7 +65,7 @@ pub fn Session.run(edit self, request: Request) -> Text fails Refusal {
       @evidence.clues.map(clue => replies.clue(@listing(), clue)),
       @evidence.clues.size.with_noun("clue", "clues"),
     )
-    :clocks => replies.ok(replies.clocks(@evidence), "each range is certain if the clues are true")
+    :clocks => replies.ok(clocks.describe(@evidence), "each range is certain if the clues are true")
     :name(prefix, pause) => @name(prefix, pause)
     :preview(part) => @preview(part)
     :confirm => @confirm()
