@@ -14,6 +14,12 @@ pub type Evidence {
 }
   // The accepted clues never contradict each other, since here is one way for them all to be true.
   claim is_possible(@listing.value, @clues, @moments.value)
+  // No two clues have the same number.
+  claim @clues.all_distinct(clue => clue.number)
+    and every clue in @clues { clue.number < @next_number }
+  claim every method {
+    identical(@listing, old @listing) and @next_number >= old @next_number
+  }
 
 pub fn Evidence.new(take listed: Listing) -> Evidence {
   moments = timeline.estimate(listed, [])
@@ -42,6 +48,11 @@ pub fn Evidence.add(edit self, first: Size, relation: Relation, other: Size) -> 
 
 // Returns false if there's no such clue.
 pub fn Evidence.forget(edit self, number: Int) -> Bool {
+  // Just that clue is taken back, and the others keep their numbers and their order.
+  claim result == (old @clues).any(clue => clue.number == number)
+  claim @clues == (old @clues).filter(clue => clue.number != number)
+  claim result or identical(self, old self)
+
   position = @clues.find_where(clue => clue.number == number) else return false
   _ = @clues.remove(position)
   @moments = Frozen.of(timeline.estimate(@listing.value, @clues))

@@ -24,6 +24,8 @@ pub type Plan { pub readonly slots: List<Slot> }
   claim every j in 0..@slots.size {
     every i in 0..j { @slots[i].base != @slots[j].base }
   }
+  // The base names end with 1, 2, 3 and so on, in the order of the slots.
+  claim every i, slot in @slots { number_in(slot.base) == i + 1 }
 
 // A prefix has to suit every common disk, and mustn't look like an option to a command.
 fn is_prefix(text: Str) -> Bool {
@@ -43,6 +45,13 @@ pub fn Plan.new(known: Evidence, prefix: Prefix, pause: Pause) -> Plan fails Ref
 
   claim if succeeds {
     overwrites_nothing(known.listing.value, planned(known.listing.value, result))
+  }
+
+  // The sequence is that of a timeline which fits every clue, so SAME is followed too.
+  claim if succeeds {
+    every i, slot in result.slots {
+      slot.time == known.time_of(slot.picture) and (i == 0 or result.slots[i - 1].time <= slot.time)
+    }
   }
 
   order = chronological(known)
@@ -125,6 +134,7 @@ spec fn number_in(base: [u8]) -> Int? {
 // Pictures with equal times, as in a burst, stay in shooting order.
 fn chronological(known: Evidence) -> List<Size> {
   claim is_chronological(known, result)
+  claim every i in 1..result.size { known.time_of(result[i - 1]) <= known.time_of(result[i]) }
 
   List<Size>
     .filled_by(known.listing.pictures.size, i => i)

@@ -52,6 +52,26 @@ pub fn Session.introduce(self) -> Text {
 
 // Returns the reply.
 pub fn Session.run(edit self, request: Request) -> Text fails Refusal {
+  spec had = old @evidence.clues
+  claim if fails { identical(self, old self) }
+  claim identical(@evidence.listing, old @evidence.listing)
+
+  // FORGET takes back just the numbered clue. No other request loses one, or adds more than hers.
+  claim if request is :forget(number) { succeeds == had.any(clue => clue.number == number) }
+  claim if succeeds {
+    match request {
+      :forget(number) => @evidence.clues == had.filter(clue => clue.number != number)
+      :clue(first, relation, other) => @evidence.clues.last() is some(clue)
+        and @evidence.clues == had + [clue]
+        and clue.first == @listing().find(first)
+        and clue.relation == relation
+        and clue.other == @listing().find(other)
+      :answer(:same | :before | :after) =>
+        @evidence.clues.last() is some(clue) and @evidence.clues == had + [clue]
+      else => @evidence.clues == had
+    }
+  }
+
   match request {
     :clue(first, relation, other) =>
       @add_clue(@listing().find(first), relation, @listing().find(other))
