@@ -1,6 +1,7 @@
 // The wording of replies. Each line begins with a keyword, so that a program can pick lines out.
 import shlex
 import ./clues { Clue, Conflict, usual_tolerance }
+import ./files { File }
 import ./listing { Listing }
 import ./naming { Plan, Slot }
 import ./questions { Survey }
@@ -9,10 +10,17 @@ import ./renames { Rename }
 import ./stamps { format_length, millisecond, second }
 
 pub fn ok(lines: [Text], summary: Str) -> Text {
+  claim has_lines(result, lines)
+
   var reply = ""
   for line in lines { reply.add("{line}\n") }
   reply.add("OK {summary}\n")
   reply
+}
+
+// The reply has just these lines before its OK.
+pub spec fn has_lines(reply: Text, lines: [Text]) -> Bool {
+  reply.bytes.starts_with(lines.flat_map(line => "{line}\n".bytes) + "OK ")
 }
 
 fn pictures(count: Int) -> Text { count.with_noun("picture", "pictures") }
@@ -80,6 +88,12 @@ pub fn plan_totals(plan: Plan) -> Text {
 
 // Each part, with the pictures on either side of its pauses.
 pub fn outline(listed: Listing, plan: Plan) -> List<Text> {
+  claim every line in result {
+    line.starts_with("part ")
+      or line.starts_with("more ")
+      or any slot in plan.slots { line == name(listed, slot) }
+  }
+
   var lines = List<Text>()
   for part in plan.slots.chunks_by(slot => slot.part) {
     lines.push(part_heading(part))
@@ -93,11 +107,36 @@ pub fn outline(listed: Listing, plan: Plan) -> List<Text> {
 
 // Every picture, or those of one part.
 pub fn preview(listed: Listing, plan: Plan, only: Int?) -> List<Text> {
+  claim every slot in plan.slots {
+    if only is none or only == slot.part { result.has(name(listed, slot)) }
+  }
+
+  claim every line in result {
+    line.starts_with("part ") or any slot in plan.slots { line == name(listed, slot) }
+  }
+
   var lines = List<Text>()
-  for part in plan.slots.chunks_by(slot => slot.part) {
+  parts = plan.slots.chunks_by(slot => slot.part)
+  prove parts.flat_map(part => part) == plan.slots
+  prove every slot in plan.slots {
+    any part in parts { part.has(slot) }
+  }
+
+  for at, part in parts {
+    invariant every done in parts[..at] {
+      every slot in done {
+        if only is none or only == slot.part { lines.has(name(listed, slot)) }
+      }
+    }
+
+    invariant every line in lines {
+      line.starts_with("part ") or any slot in plan.slots { line == name(listed, slot) }
+    }
+
+    prove every slot in part { slot.part == part[0].part and plan.slots.has(slot) }
     if only is some(number) and number != part[0].part { continue }
     lines.push(part_heading(part))
-    for slot in part { lines.push(name(listed, slot)) }
+    lines.append(part.map(slot => name(listed, slot)))
   }
 
   lines
@@ -109,10 +148,23 @@ fn part_heading(part: [Slot]) -> Text {
 }
 
 fn name(listed: Listing, slot: Slot) -> Text {
-  paths = listed.pictures[slot.picture].files.map(file => shlex.quote(file.path())).join(" ")
+  paths = listed.pictures[slot.picture].files.map(file => quoted(file)).join(" ")
   "name {shlex.quote(slot.base)} {stamps.format(slot.time)} {paths}"
 }
 
-pub fn rename_list(keyword: Str, list: [Rename]) -> List<Text> {
-  list.map(each => "{keyword} {shlex.quote(each.from.path())} {shlex.quote(each.to.path())}")
+// The rename list, and then its reverse.
+pub fn rename_lists(forward: [Rename]) -> List<Text> {
+  claim result.size == 2 * forward.size
+  claim every i, each in forward {
+    result[i] == "rename {quoted(each.from)} {quoted(each.to)}"
+      and result[result.size - 1 - i] == "reverse {quoted(each.to)} {quoted(each.from)}"
+  }
+
+  rename_list("rename", forward) + rename_list("reverse", renames.backward(forward))
 }
+
+fn rename_list(keyword: Str, list: [Rename]) -> List<Text> {
+  list.map(each => "{keyword} {quoted(each.from)} {quoted(each.to)}")
+}
+
+fn quoted(file: File) -> Text { shlex.quote(file.path()) }

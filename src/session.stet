@@ -9,7 +9,7 @@ import ./naming { Pause, Plan, Prefix, is_chronological }
 import ./questions { Survey }
 import ./refusal { Refusal }
 import ./renames { overwrites_nothing, planned }
-import ./replies
+import ./replies { has_lines }
 
 const max_clues = 1000
 const max_questions_shown = 3
@@ -70,6 +70,32 @@ pub fn Session.run(edit self, request: Request) -> Text fails Refusal {
         @evidence.clues.last() is some(clue) and @evidence.clues == had + [clue]
       else => @evidence.clues == had
     }
+  }
+
+  // The session holds the names that NAME last showed, until the clues change.
+  claim if succeeds {
+    match request {
+      :name(_, _) => @plan is some(plan)
+        and has_lines(result, replies.outline(@listing(), plan.value) + [replies.doubt(@survey())])
+      else => if @evidence.clues == had { identical(@plan, old @plan) } else { @plan is none }
+    }
+  }
+
+  // PREVIEW shows those names, and CONFIRM gives them whenever there are any.
+  claim if succeeds and request is :preview(part) {
+    @plan is some(plan) and has_lines(result, replies.preview(@listing(), plan.value, part))
+  }
+
+  claim if request is :confirm { succeeds == (old @plan is not none) }
+  claim if succeeds and request is :confirm {
+    @plan is some(plan)
+      and has_lines(result, replies.rename_lists(renames.forward(@listing(), plan.value)))
+  }
+
+  // The clocks that are shown are those of the clues as they are now.
+  claim if succeeds and request is :clocks { has_lines(result, clocks.describe(@evidence)) }
+  claim if succeeds and @evidence.clues != had {
+    has_lines(result, clocks.describe(@evidence) + @prompt())
   }
 
   match request {
@@ -157,7 +183,5 @@ fn Session.preview(self, part: Int?) -> Text fails Refusal {
 // The session carries on, so a client that lost the lists can ask again.
 fn Session.confirm(self) -> Text fails Refusal {
   forward = renames.forward(@listing(), @previewed())
-  lines = replies.rename_list("rename", forward)
-    + replies.rename_list("reverse", renames.backward(forward))
-  replies.ok(lines, "{forward.size.with_noun("file", "files")} to rename")
+  replies.ok(replies.rename_lists(forward), "{forward.size.with_noun("file", "files")} to rename")
 }
