@@ -1,3 +1,6 @@
+import random
+import shlex
+import ./crowded
 import ./helpers { listing_of }
 
 // The z6 is an hour ahead, and the phone is ten minutes behind.
@@ -177,4 +180,131 @@ test "names that would overwrite a file are refused, and the session keeps its c
   expect session.say("CLUES").ends_with("OK 1 clue\n")
   _ = session.say("NAME v")
   expect session.say("CONFIRM").ends_with("OK 2 files to rename\n")
+}
+
+// Returns the words after the keyword, as a shell would read them, of each line that has it.
+fn fields(reply: Str, keyword: Str) -> List<List<Text>> {
+  reply.lines().filter(line => line.starts_with("{keyword} ")).map(line => {
+    words = shlex.split(line) else panic("a quote is left open")
+    copy words[1..]
+  })
+}
+
+// Carries out a list on a disk that ignores case, and holds each file's name and first name.
+fn carry_out(edit disk: Map<Text, (Text, Text)>, pairs: [List<Text>]) {
+  for pair in pairs {
+    (name, first_name) = disk.swap_remove(pair[0].lower_ascii()) else panic("no such file")
+    expect name == pair[0] and not disk.has(pair[1].lower_ascii())
+    disk[pair[1].lower_ascii()] = (pair[1], first_name)
+  }
+}
+
+test "a crowded listing that's accepted can be renamed as previewed, and restored" (seed: u64) {
+  var rng = random.new(seed)
+  for _ in 0..20 {
+    lines = crowded.draw(edit rng)
+    expected = crowded.pictures(lines) else continue
+    if expected.is_empty() { continue }
+
+    var session = Session(Listing(crowded.entries_from(lines), []))
+    expect session.say("NAME 'A & B'").ends_with("CONFIRM accepts\n")
+    previewed = fields(session.say("PREVIEW"), "name")
+    expect previewed.map(words => words[2..].sorted()).sorted() == expected
+    expect Set.of(previewed.map(words => words[0])).size == expected.size
+
+    original = Map.of(lines, line => (line.path().lower_ascii(), (line.path(), line.path())))
+    var disk = copy original
+    confirmed = session.say("CONFIRM")
+    carry_out(edit disk, fields(confirmed, "rename"))
+    for line in lines {
+      base = previewed.first_where(words => words[2..].has(line.path()))?.first() else line.stem
+      name = "{line.folder}{base}{line.suffix}"
+      expect disk.get(name.lower_ascii()) == (name, line.path())
+    }
+
+    carry_out(edit disk, fields(confirmed, "reverse"))
+    expect disk == original
+  }
+}
+
+const labels = ["r1.CR3", "r2.CR3", "r3.CR3", "z1.NEF", "z2.NEF", "p1.HEIC"]
+
+fn draw_request(edit rng: random.Rng) -> Text {
+  pair = "{labels[rng.below(6)]} {labels[rng.below(6)]}"
+  match rng.below(10) {
+    0 | 1 => "BEFORE {pair}"
+    2 => "SAME {pair}"
+    3 => "FORGET {rng.below(6)}"
+    4 | 5 => "NAME {["v", "w"][rng.below(2)]} {["1m", "1h"][rng.below(2)]}"
+    6 => ["SKIP", "ASK", "CLOCKS", "PREVIEW 1", "PREVIEW 9"][rng.below(5)]
+    else => "CONFIRM"
+  }
+}
+
+test "a whole dialogue agrees with a plain record of its clues and its last preview" (seed: u64) {
+  var rng = random.new(seed), session = wedding(), next_number = 1
+  var given = List<Text>(), previewed: List<List<Text>>? = none
+  for _ in 0..30 {
+    request = draw_request(edit rng)
+    reply = session.say(request)
+    (verb, rest) = request.cut(' ')
+    if verb is "BEFORE" | "SAME" and reply.ends_with("OK clue {next_number} accepted\n") {
+      given.push("clue {next_number} {request}")
+      next_number += 1
+      previewed = none
+    } else if reply.contains("ERR conflict") {
+      expect_real_conflict(reply, request, given)
+    } else if verb == "FORGET" {
+      position = given.find_where(line => line.words().get(1) == rest)
+      expect reply.starts_with("ERR clue") == (position is none)
+      if position is some(at) {
+        _ = given.remove(at)
+        previewed = none
+      }
+    } else if verb == "NAME" {
+      shown = fields(session.say("PREVIEW"), "name")
+      expect fields(reply, "name").all(words => shown.has(words))
+      expect shown.all(words => rest?.starts_with(words[0][..1]) == true)
+      expect_names_follow(shown, given)
+      previewed = shown
+    } else if verb == "CONFIRM" {
+      expect reply.starts_with("ERR state") == (previewed is none)
+      wanted = (previewed else []).flat_map(
+        words => words[2..].map(path => "{path} {words[0]}{path[2..]}")
+      )
+      expect fields(reply, "rename").map(pair => pair.join(" ")) == wanted
+    }
+
+    expect session.lines("CLUES", "clue") == given
+  }
+}
+
+// The clues that are shown are hers, and are enough to have the request refused again.
+fn expect_real_conflict(reply: Str, request: Str, given: [Text]) {
+  var fresh = wedding()
+  for words in fields(reply, "clue") {
+    expect given.has("clue {words.join(" ")}")
+    expect fresh.say(words[1..].join(" ")).ends_with("accepted\n")
+  }
+
+  expect fresh.say(request).contains("ERR conflict")
+}
+
+fn expect_names_follow(previewed: [List<Text>], given: [Text]) {
+  bases = Map.of(previewed, words => (words[2], words[0]))
+  for clue in fields(given.join("\n"), "clue") {
+    if clue[1] == "BEFORE" { expect bases[clue[2]] < bases[clue[3]] }
+  }
+}
+
+test "a refused NAME leaves the names that were last previewed" {
+  var session = Session(listing_of(["r5 10:00:00 w-01-0001.JPG"]))
+  _ = session.say("NAME v")
+  expect session.say("NAME w").starts_with("ERR taken")
+  expect session.lines("CONFIRM", "rename") == ["rename w-01-0001.JPG v-01-0001.JPG"]
+}
+
+test "a conflict within a burst gives no gap" {
+  var session = Session(listing_of(["r5 10:00:00 a1.JPG", "r5 10:00:00 a2.JPG"]))
+  expect session.say("AFTER a1 a2").starts_with("because a2.JPG was taken no earlier than a1.JPG\n")
 }
