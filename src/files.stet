@@ -34,6 +34,9 @@ pub fn key(name: Str) -> Text { unicode.name_key("/{name}/") }
 pub data InvalidPath { reason: Text }
 
 pub fn parse(given: Str) -> File fails InvalidPath {
+  // The parts add up to the path, so a rename list names the very file that was listed.
+  claim if succeeds { result.path() == given.trim_prefix("./") }
+
   path = given.trim_prefix("./")
   if path.size > max_path_size { fail InvalidPath { reason: "is over {max_path_size} bytes" } }
   if path.has('\\') {
@@ -65,6 +68,8 @@ pub fn has_unsafe_character(text: Str) -> Bool {
 // Further extensions only come off if they're a picture's, since a stem such as "18.05.33" has
 // dots. All of those do, so that the sidecar a.CR2.jpg.xmp has the stem of a.CR2.jpg.
 fn stem_of(name: Str) -> Str {
+  claim name.starts_with(result)
+
   var stem = name.cut_last('.').0
   if stem.is_empty() { return name }
 
