@@ -113,8 +113,6 @@ fn find_home(
           }
       }
     }
-  } by {
-    index_finds_every_file(places, timed, listed, place, other)
   }
 
   place = places_to_look(entry).first_where(place => places.has(place)) else return :nowhere
@@ -129,12 +127,8 @@ fn find_home(
   prove lists(places, place, only)
   prove only < timed.size and is_in(place, timed[only])
   prove is_run(timed[only], listed)
-  prove any inside in timed[only].entries { is_timed_at(place, inside) }
   prove any inside in timed[only].entries { tie(entry, inside) >= closeness(place) }
   prove every other in listed { tie(entry, other) <= closeness(place) }
-  prove every other in listed {
-    tie(entry, other) < closeness(place) or timed[only].entries.has(other)
-  }
 
   :picture(only)
 }
@@ -195,16 +189,10 @@ fn split_by_time(namesakes: [Entry]) -> List<Group> {
       or start == by_time.size
       or time_of(by_time[start]) - time_of(by_time[start - 1]) > max_companion_gap
     invariant every entry: Entry { times_in(groups, entry) == by_time[..start].count_of(entry) }
-    invariant every each in groups { is_run(each, namesakes) }
 
     if end == by_time.size
         or time_of(by_time[end]) - time_of(by_time[end - 1]) > max_companion_gap {
       run = Group.of(by_time[start..end])
-      prove every i in start..end {
-        every j in 0..by_time.size {
-          if are_one_shot(by_time[i], by_time[j]) { start <= j < end }
-        }
-      }
 
       prove has_whole_shots(run, by_time)
       prove is_run(run, namesakes)

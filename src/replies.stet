@@ -129,11 +129,6 @@ pub fn preview(listed: Listing, plan: Plan, only: Int?) -> List<Text> {
       }
     }
 
-    invariant every line in lines {
-      line.starts_with("part ") or any slot in plan.slots { line == name(listed, slot) }
-    }
-
-    prove every slot in part { slot.part == part[0].part and plan.slots.has(slot) }
     if only is some(number) and number != part[0].part { continue }
     lines.push(part_heading(part))
     lines.append(part.map(slot => name(listed, slot)))

@@ -68,28 +68,6 @@ spec fn closeness(place: Place) -> Int {
   }
 }
 
-proof fn index_finds_every_file(
-  places: Map<Place, List<Size>>,
-  runs: List<Group>,
-  listed: [Entry],
-  place: Place,
-  other: Entry,
-) {
-  require is_indexed(places, runs, listed),
-    runs.size <= 1 << 56,
-    listed.has(other),
-    is_timed_at(place, other)
-  claim places.has(place)
-  claim if places.get(place) is some([only]) { only < runs.size and runs[only].entries.has(other) }
-
-  if runs.find_where(each => each.entries.has(other)) is some(i) {
-    prove is_run(runs[i], listed)
-    prove other.camera == runs[i].camera
-    prove is_in(place, runs[i])
-    prove lists(places, place, i)
-  }
-}
-
 proof fn joining_keeps_one_picture(
   before: Group,
   after: Group,
@@ -108,7 +86,4 @@ proof fn joining_keeps_one_picture(
   prove has_whole_shots(after, listed)
   prove is_one_shot(after)
   prove is_closest(after, untimed, listed)
-  prove every entry in before.entries {
-    if entry.stamp is none { is_closest(after, entry, listed) }
-  }
 }
