@@ -92,20 +92,34 @@ A listing's line is `CAMERA TIME PATH`, in any order of lines. The path is the r
 A session takes up to 50,000 files in 8 MiB, 32 cameras and 1,000 clues. At that size a request takes a second or so, and the server needs about 450 MB. With 10,000 files it needs about 30 MB.
 
 ## What's proved
-These take the listing as it was read into pictures, and take each clock to be wrong by one fixed amount.
-- A clue is only called a contradiction if it can't be true along with the cameras' stamps and the earlier clues that are shown. It then changes nothing.
-- If the clues are true, each clock's real error is within the range that's worked out for it.
-- The numbered sequence has each picture once, keeps each camera's order, and follows every BEFORE and AFTER clue. A sequence that doesn't follow the current ones can't be confirmed.
-- Different pictures never get the same base name. Each of a picture's files gets that picture's base name, and keeps its folder and extension.
-- The reverse list is the rename list backward, with each pair swapped.
+The proofs begin with the listing's lines as they were read, and end with the text of a request's reply. They take each clock to be wrong by one fixed amount, and don't say that a request never panics.
+
+**Pictures,** in a listing that's accepted:
+- Each listed file is in exactly one picture, or is a stray that keeps its name.
+- Two files with times are one picture just when they have the same camera and stem, and are stamped within 2 seconds. A file with no time is tied more closely to its picture than to any other, by the order in NOTES.md, and a stray is tied to none. src/belonging.stet has the exact rules.
+- Each camera's pictures are in the order of their stamps, then their frame numbers, and then their lines.
+
+**Clues and clocks**
+- A clue is only called a contradiction if it can't be true along with the cameras' stamps and the earlier clues that are picked out to be shown.
+- A request that's refused changes nothing.
+- FORGET takes back just the numbered clue, and is only refused if there's none. No other request loses a clue.
+- If the clues are true, each `clock` line is true as it's written, with its sign, its rounding and the camera that it's shown against. The proof would allow a line that says `unknown`.
+
+**Names**
+- The sequence has each picture once, numbered from 1. It keeps each camera's order, and follows every BEFORE and AFTER clue. This rests on the check of the timeline, below.
+- Different pictures never get the same base name. Each of a picture's files is in the rename list exactly once, gets that picture's base name, and keeps its folder and extension.
+- NAME, PREVIEW and CONFIRM all show one set of names. CONFIRM gives the set from the last NAME that was accepted, and is refused just when there's none or the clues have changed since.
+- The reverse list is the rename list backward, with each pair swapped, and carrying out both puts every listed file back.
 
 ## What's checked on every call
-If one of these checks failed, the connection would end with no reply.
-- The accepted clues can all be true at once. The timeline is checked against every stamp and clue after each change.
-- No rename's target is a listed file, or another rename's target. The server can't know about files that weren't listed.
+Both checks are proved to let nothing wrong through. That they pass when they should is only tested.
+- The accepted clues can all be true at once. The timeline that orders the names is checked against every stamp and clue, including SAME, after each change. If that failed, the connection would end with no reply.
+- No rename's target is a listed file, or another rename's target. NAME checks this, and if it fails, refuses with `ERR taken` and keeps the session. It's proved that CONFIRM only gives a list that passed. The server can't know about files that weren't listed.
 
 ## What's only tested
-- Reading a listing, matching companions, and working out each camera's shooting order.
-- That every contradiction is found, that none of the clues shown is spare, that ranges are as narrow as they can be, and that no question would settle more pairs between its two cameras. These are compared with a slow model.
-- The pauses, that the names sort in the order of the sequence, and the wording, rounding and quoting of replies.
-- The dialogue itself. test/session.py plays a wedding through the built server, renames real files and restores them, and runs the largest sizes.
+- Reading a line, and what the proofs take from it: where a stem ends, a file's kind, its frame number, and which names differ only in case or encoding. Finding the picture that a clue names.
+- Which listings and prefixes are refused, including a prefix that clashes with a folder. Drawn listings are compared with a slow model, and then renamed and restored.
+- That every contradiction is found, that none of the clues shown is spare, that a clock is shown against the first camera that it's tied to, that ranges are as narrow as they can be, and that no question would settle more pairs between its two cameras. These are compared with a slow model.
+- Which clue a bare answer gives, the pauses, and that the names sort in the order of the sequence.
+- The quoting of paths, and the wording of `name` lines, of conflicts and of all else but the `clock`, `rename` and `reverse` lines. Drawn dialogues are checked against a plain record of their clues and previews.
+- The connection, which carries a session from one request to the next. test/session.py plays a wedding through the built server, renames real files and restores them, and runs the largest sizes.

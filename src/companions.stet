@@ -94,6 +94,7 @@ pub fn group(listed: [Entry]) -> Grouping {
 
 type Home = picture(Size) | nowhere | in_doubt(reason: Text)
 
+// `places` is the index of the groups in `timed`, which were made from `listed`.
 fn find_home(
   entry: Entry,
   places: Map<Place, List<Size>>,
