@@ -101,7 +101,7 @@ The proofs begin with the listing's lines as they were read, and end with the te
 
 **Clues and clocks**
 - A clue is only called a contradiction if it can't be true along with the cameras' stamps and the earlier clues that are picked out to be shown.
-- A request that's refused changes nothing.
+- A clue, or any other request about the listing, changes nothing if it's refused.
 - FORGET takes back just the numbered clue, and is only refused if there's none. No other request loses a clue.
 - If the clues are true, each `clock` line is true as it's written, with its sign, its rounding and the camera that it's shown against. The proof would allow a line that says `unknown`.
 
