@@ -34,3 +34,7 @@ test "the parts add up to the path" (path: Text) {
 
 expect key("Café/IMG.JPG") == key("cafe\u{301}/img.jpg")
 expect key(" A ") == key(" a ") and key("a ") != key("a") and key(" a") != key("a")
+
+test "a path that begins with .// has an empty part, and isn't taken for one from the root" {
+  expect parse(".//card/a.CR2") fails InvalidPath { .. }
+}
