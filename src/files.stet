@@ -37,6 +37,9 @@ pub fn parse(given: Str) -> File fails InvalidPath {
   // The parts add up to the path, so a rename list names the very file that was listed.
   claim if succeeds { result.path() == given.trim_prefix("./") }
 
+  // It starts from the root just when the listed path does.
+  claim if succeeds { result.path().starts_with("/") == given.starts_with("/") }
+
   path = given.trim_prefix("./")
   if path.size > max_path_size { fail InvalidPath { reason: "is over {max_path_size} bytes" } }
   if path.has('\\') {
