@@ -49,7 +49,8 @@ pub fn parse(given: Str) -> File fails InvalidPath {
   if has_unsafe_character(path) { fail InvalidPath { reason: "has a control character" } }
 
   // With these, one file could be listed under two paths.
-  if path.trim_prefix("/").split('/').any(part => part is "" | "." | "..") {
+  if given.starts_with(".//")
+      or path.trim_prefix("/").split('/').any(part => part is "" | "." | "..") {
     fail InvalidPath { reason: "has an empty part, or a . or .." }
   }
 
