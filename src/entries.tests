@@ -31,3 +31,7 @@ test "a bad line is refused with its number" {
 test "no line causes a panic" (line: List<u8>) {
   _ = parse(1, line) catch _ { return }
 }
+
+test "after a tab, a space is part of the path" {
+  expect parse(1, "r5\t2026:06:13 14:03:22\t Best/a.CR2").file.path() == " Best/a.CR2"
+}
