@@ -1,3 +1,5 @@
+import random
+
 test "fields are separated by spaces or by tabs" {
   spaced = parse(1, "r5   1970-01-01T00:00:01  card 1/a b.CR2")
   expect spaced.camera == "r5" and spaced.stamp == 1_000_000
@@ -34,4 +36,28 @@ test "no line causes a panic" (line: List<u8>) {
 
 test "after a tab, a space is part of the path" {
   expect parse(1, "r5\t2026:06:13 14:03:22\t Best/a.CR2").file.path() == " Best/a.CR2"
+}
+
+// Text of the sort that could be taken for a separator, or for another field.
+fn draw_name(edit rng: random.Rng) -> Text {
+  pieces = [" ", "  ", "a", "é", "\u{a0}", "-", "'", "14:03:22"]
+  List.filled_by(1 + rng.below(3), _ => pieces[rng.below(pieces.size)]).join("")
+}
+
+fn draw_path(edit rng: random.Rng) -> Text {
+  folder = if rng.below(2) == 0 { "" } else { "{draw_name(edit rng)}/" }
+  "{folder}{draw_name(edit rng)}{[".CR2", ".xmp", ".zip"][rng.below(3)]}"
+}
+
+test "a line is read back as the camera and the path that were written" (seed: u64) {
+  var rng = random.new(seed)
+  (camera, path) = ("c{draw_name(edit rng)}", draw_path(edit rng))
+  time = ["-", "2026-06-13T14:03:22"][rng.below(2)]
+
+  tabbed = parse(1, "{camera}\t{time}\t{path}")
+  expect tabbed.camera == camera and tabbed.file.path() == path
+
+  // Spaces may line up the columns, so there a path that begins with one needs its ./ too.
+  spaced = parse(1, "r5  {time}  {if path.starts_with(" ") { "./" } else { "" }}{path}")
+  expect spaced.camera == "r5" and spaced.file.path() == path
 }
