@@ -43,8 +43,11 @@ pub fn parse(line: Int, bytes: [u8]) -> Entry fails Remark {
 }
 
 fn fields(text: Str) -> (Str, Str, Str)? {
-  separator: u8 = if text.has('\t') { '\t' } else { ' ' }
+  has_tabs = text.has('\t')
+  separator: u8 = if has_tabs { '\t' } else { ' ' }
   (camera, rest) = text.cut(separator)
   (time, path) = (try rest).trim_start().cut(separator)
-  (camera, time, (try path).trim_start())
+
+  // More separators may line up the columns. After a tab, a space is part of the path.
+  (camera, time, (try path).trim_start_chars(if has_tabs { "\t" } else { " " }))
 }
