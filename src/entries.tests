@@ -61,3 +61,8 @@ test "a line is read back as the camera and the path that were written" (seed: u
   spaced = parse(1, "r5  {time}  {if path.starts_with(" ") { "./" } else { "" }}{path}")
   expect spaced.camera == "r5" and spaced.file.path() == path
 }
+
+test "a sidecar's line is refused if its time is missing or has a space in it" {
+  line = each("r5 My Photos/a.xmp", "r5 2026-06-13 14:03:22 card/a.xmp", "EOS R5 - card/a.xmp")
+  expect parse(7, line) fails Remark { line: 7, .. }
+}
