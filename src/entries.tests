@@ -66,3 +66,13 @@ test "a sidecar's line is refused if its time is missing or has a space in it" {
   line = each("r5 My Photos/a.xmp", "r5 2026-06-13 14:03:22 card/a.xmp", "EOS R5 - card/a.xmp")
   expect parse(7, line) fails Remark { line: 7, .. }
 }
+
+test "whatever is wrong with the other fields, a line is never read as another path" {
+  camera = each("r5", "-", "", "EOS R5")
+  time = each("-", "", "2026-06-13T14:03:22+02:00", "2026:06:13 14:03:22", "Jun 13 14:03")
+  path = each("a", "My Photos/a", "2026-06-13 Tea/a") + each(".CR2", ".jpg", ".MOV", ".xmp", ".zip")
+  separator = each(" ", "\t")
+  line = [camera, time, path].filter(field => not field.is_empty()).join(separator)
+  entry = parse(1, line) catch _ { return }
+  expect entry.file.path() == path
+}
