@@ -4,6 +4,7 @@ import ./files { File }
 import ./stamps { Stamp }
 
 const max_camera_size = 64
+const whole_seconds_size = "2026-06-13T14:03:22".size
 
 // `line` counts from the first line after LISTING. A `-` for the camera or the time makes it none.
 pub data Entry { line: Int, camera: Text?, stamp: Stamp?, file: File }
@@ -29,7 +30,9 @@ pub fn parse(line: Int, bytes: [u8]) -> Entry fails Remark {
   named_camera: Text? = if camera == "-" { none } else { camera }
 
   // A sidecar's own time is when it was written, and not when the picture was taken.
-  if time == "-" or file.kind() is :sidecar {
+  // But without tabs, a word that doesn't begin as a time may be a piece of another field.
+  is_path_certain = text.has('\t') or stamps.parse(time.first_bytes(whole_seconds_size)) is not none
+  if time == "-" or file.kind() is :sidecar and is_path_certain {
     return Entry { line, camera: named_camera, stamp: none, file }
   }
 

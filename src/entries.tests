@@ -13,6 +13,8 @@ test "a dash stands for no camera or no time, and a sidecar's time is ignored" {
   bare = parse(1, "- - a.JPG")
   expect bare.camera is none and bare.stamp is none
   expect parse(1, "r5 2026-07-01T09:00:00 a.xmp").stamp is none
+  expect parse(1, "r5 2026-07-01T09:00:00+02:00 a.xmp").stamp is none
+  expect parse(1, "r5\t0000:00:00 00:00:00\ta.xmp").stamp is none
 }
 
 test "a bad line is refused with its number" {
