@@ -78,3 +78,8 @@ test "whatever is wrong with the other fields, a line is never read as another p
   entry = parse(1, line) catch _ { return }
   expect entry.file.path() == path
 }
+
+test "a file's byte order mark isn't part of its first camera's name" {
+  expect parse(1, "\u{feff}r5 2026-06-13T14:03:22 a.CR2").camera == "r5"
+  expect parse(1, "\u{feff}-\t-\ta.xmp").camera is none
+}
