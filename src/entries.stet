@@ -21,7 +21,10 @@ pub fn Remark.on(line: Int, file: File, text: Str) -> Remark {
 // rest of the line, so it needs no quotes.
 pub fn parse(line: Int, bytes: [u8]) -> Entry fails Remark {
   text = bytes.utf8() else fail Remark { line, text: "it isn't UTF-8" }
-  (camera, time, path) = fields(text) else fail Remark { line, text: "expected CAMERA TIME PATH" }
+
+  // A listing that was saved as a file may begin with a byte order mark.
+  (camera, time, path) = fields(text.trim_prefix("\u{feff}"))
+    else fail Remark { line, text: "expected CAMERA TIME PATH" }
   if not 1 <= camera.size <= max_camera_size or files.has_unsafe_character(camera) {
     fail Remark { line, text: "a camera's name is 1 to {max_camera_size} bytes of plain text" }
   }
