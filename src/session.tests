@@ -308,3 +308,15 @@ test "a conflict within a burst gives no gap" {
   var session = Session(listing_of(["r5 10:00:00 a1.JPG", "r5 10:00:00 a2.JPG"]))
   expect session.say("AFTER a1 a2").starts_with("because a2.JPG was taken no earlier than a1.JPG\n")
 }
+
+test "a sidecar stays with the file that it extends, even if that extension is unknown" {
+  var session = Session(listing_of([
+    "om 10:00:00 a.ORF",
+    "om 10:00:00 a.ORI",
+    "om - a.ORI.xmp",
+    "om - a.ORI.xmp.bak",
+  ]))
+  _ = session.say("NAME w")
+  expect session.lines("CONFIRM", "rename")[2..]
+    == ["rename a.ORI.xmp w-01-0001.ORI.xmp", "rename a.ORI.xmp.bak w-01-0001.ORI.xmp.bak"]
+}
