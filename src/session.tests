@@ -1,7 +1,7 @@
 import random
 import shlex
 import ./crowded
-import ./helpers { listing_of }
+import ./helpers { entries_of, listing_of }
 
 // The z6 is an hour ahead, and the phone is ten minutes behind.
 fn wedding() -> Session {
@@ -319,4 +319,40 @@ test "a sidecar stays with the file that it extends, even if that extension is u
   _ = session.say("NAME w")
   expect session.lines("CONFIRM", "rename")[2..]
     == ["rename a.ORI.xmp w-01-0001.ORI.xmp", "rename a.ORI.xmp.bak w-01-0001.ORI.xmp.bak"]
+}
+
+// Returns the path that each listed file has after the renames.
+fn new_paths(lines: [Text]) -> Map<Text, Text> {
+  listed = entries_of(lines.map(line => line[..]))
+  var paths = Map.of(listed, entry => (entry.file.path(), entry.file.path()))
+  var session = Session(Listing(listed, []))
+  _ = session.say("NAME w")
+  for pair in fields(session.say("CONFIRM"), "rename") { paths[pair[0]] = pair[1] }
+  paths
+}
+
+// An editor finds a sidecar by adding an extension to its file's name, so that has to go on
+// working. This looks only at whole paths, and knows nothing of stems.
+fn expect_still_extended(paths: Map<Text, Text>) {
+  for path, new_path in paths {
+    (extended, extension) = path.cut_last('.')
+    new_extended = paths.get(extended) else continue
+    expect (path, new_path) == (path, "{new_extended}.{extension else ""}")
+  }
+}
+
+test "whatever their extensions, files that extend a picture's are renamed with it" (seed: u64) {
+  var rng = random.new(seed), lines = List<Text>()
+  for i in 0..4 {
+    var path = "{["", "v1.2/"][rng.below(2)]}{["a", "18.05.3", "é.jpg.x"][rng.below(3)]}{i}"
+    path.add([".CR2", ".ORI", ".gif", ".CR2.jpg", ".tar.gz"][rng.below(5)])
+    lines.push("c{i % 2} 10:00:0{i} {path}")
+    for _ in 0..rng.below(4) {
+      path.add([".xmp", ".jpg", ".bak", ".out"][rng.below(4)])
+      lines.push("{if rng.below(2) == 0 { "-" } else { "c{i % 2}" }} - {path}")
+    }
+  }
+
+  rng.shuffle(edit lines)
+  expect_still_extended(new_paths(lines))
 }
