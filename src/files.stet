@@ -27,6 +27,25 @@ pub fn File.inner_suffix(self) -> Str? {
   if inner.is_empty() { none } else { inner }
 }
 
+// The file that this one would extend, as IMG_1.CR2.xmp does IMG_1.CR2. That needs an extension
+// too.
+pub fn File.extended(self) -> File? {
+  name = "{@stem}{@suffix}".cut_last('.').0
+  stem = stem_of(name)
+  if stem.size == name.size { return none }
+  File { folder: @folder, stem, suffix: name[stem.size..] }
+}
+
+// The same file, with the stem of one that it extends, or none if its suffix would be too long.
+pub fn File.with_stem_of(self, other: File) -> File? {
+  claim if result is some(file) { file.path() == @path() }
+
+  name = "{@stem}{@suffix}"
+  suffix = name[other.stem.size..]
+  if suffix.size > max_suffix_size { return none }
+  File { folder: @folder, stem: name[..other.stem.size], suffix }
+}
+
 // Many disks ignore case and how accents are encoded, so names are always compared by this key.
 // To a disk, "a " and "a" are different stems, so the slashes stop name_key from trimming them.
 pub fn key(name: Str) -> Text { unicode.name_key("/{name}/") }

@@ -5,7 +5,7 @@ import ./listing { Listing }
 pub fn entries_of(lines: [Str]) -> List<Entry> {
   var parsed = List<Entry>()
   for i, line in lines { parsed.push(entries.parse(i + 1, dated(line))) }
-  parsed
+  entries.with_shared_stems(parsed)
 }
 
 pub fn dated(line: Str) -> Text {

@@ -149,3 +149,11 @@ test "a whole session ends with the rename list and its reverse" with scenarios 
       """)
   })
 }
+
+test "a listing's stems are matched up before its files are grouped" with scenarios {
+  with_server(() => {
+    connect("a")
+    expect send("a", listing_request(["om 10:00:00 a.ORI", "om - a.ORI.xmp"]))
+      .ends_with("OK 1 picture in 2 files\n")
+  })
+}

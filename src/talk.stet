@@ -87,7 +87,7 @@ fn serve_request(edit connection: Connection, edit session: Session?) -> Bool {
 }
 
 fn start(listed: [Entry], unreadable: [Remark]) -> (Session, Text) {
-  session = Session(Listing(listed, unreadable))
+  session = Session(Listing(entries.with_shared_stems(listed), unreadable))
   reply = session.introduce()
   (session, reply)
 }
