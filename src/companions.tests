@@ -103,3 +103,11 @@ test "crowded listings are grouped or refused as the model says" (seed: u64) {
 test "a file that's close in time to two others, which aren't close, is a problem" {
   expect problem_lines(["r5 10:00:00 x/a.MOV", "r5 10:00:03 z/a.CR2", "r5 10:00:02 y/a.JPG"]) == [2]
 }
+
+test "a sidecar that would be parted from a file with no time is a problem" {
+  expect problem_lines(["r5 10:00:00 a.CR2", "z6 - a.NEF", "- - a.NEF.xmp"]) == [3]
+  expect problem_lines(["r5 10:00:00 a.CR2", "z6 - a.NEF", "z6 - a.xmp"]) == [3]
+  expect problem_lines(["r5 10:00:00 1/a.CR2", "- - 2/a.CR2", "r5 - 2/a.xmp"]) == [3]
+  expect problem_lines(["r5 10:00:00 a.CR2", "z6 10:00:00 a.NEF", "z6 - a.JPG", "r5 - a.JPG.xmp"])
+    == [4]
+}
