@@ -1,6 +1,7 @@
 import random
 import shlex
 import ./crowded
+import ./entries { Entry }
 import ./helpers { entries_of, listing_of }
 
 // The z6 is an hour ahead, and the phone is ten minutes behind.
@@ -322,8 +323,7 @@ test "a sidecar stays with the file that it extends, even if that extension is u
 }
 
 // Returns the path that each listed file has after the renames.
-fn new_paths(lines: [Text]) -> Map<Text, Text> {
-  listed = entries_of(lines.map(line => line[..]))
+fn new_paths(listed: [Entry]) -> Map<Text, Text> {
   var paths = Map.of(listed, entry => (entry.file.path(), entry.file.path()))
   var session = Session(Listing(listed, []))
   _ = session.say("NAME w")
@@ -333,11 +333,12 @@ fn new_paths(lines: [Text]) -> Map<Text, Text> {
 
 // An editor finds a sidecar by adding an extension to its file's name, so that has to go on
 // working. This looks only at whole paths, and knows nothing of stems.
-fn expect_still_extended(paths: Map<Text, Text>) {
-  for path, new_path in paths {
+fn expect_still_extended(listed: [Entry], paths: Map<Text, Text>) {
+  for entry in listed.filter(entry => entry.stamp is none) {
+    path = entry.file.path()
     (extended, extension) = path.cut_last('.')
     new_extended = paths.get(extended) else continue
-    expect (path, new_path) == (path, "{new_extended}.{extension else ""}")
+    expect (path, paths[path]) == (path, "{new_extended}.{extension else ""}")
   }
 }
 
@@ -354,5 +355,32 @@ test "whatever their extensions, files that extend a picture's are renamed with 
   }
 
   rng.shuffle(edit lines)
-  expect_still_extended(new_paths(lines))
+  listed = entries_of(lines.map(line => line[..]))
+  expect_still_extended(listed, new_paths(listed))
+}
+
+test "no crowded listing that's accepted parts a sidecar from its file" (seed: u64) {
+  var rng = random.new(seed)
+  for _ in 0..100 {
+    // These have one stem and fewer times, and are in lower case so that paths compare exactly.
+    lines = crowded.draw(edit rng).map(line => crowded.Line {
+      ..line,
+      second: if rng.below(3) == 0 { none } else { line.second },
+      folder: line.folder.lower_ascii(),
+      stem: "a",
+      suffix: line.suffix.lower_ascii(),
+    })
+
+    listed = crowded.entries_from(lines)
+    paths = new_paths(listed) catch _ { continue }
+    expect_still_extended(listed, paths)
+
+    // A sidecar such as a.xmp mustn't leave a picture's file that keeps its name, either.
+    for path, new_path in paths {
+      if path == new_path and path.cut('.') is (start, some("cr2" | "jpg" | "mov")) {
+        sidecar = "{start}.xmp"
+        if paths.get(sidecar) is some(new_sidecar) { expect new_sidecar == sidecar }
+      }
+    }
+  }
 }
