@@ -1,6 +1,7 @@
 // Works out which files belong to the same picture.
 part proofs/companions
 
+import shlex
 import ./belonging {
   are_one_shot, has_main_file, has_whole_shots, is_closest, is_one_picture, is_one_shot, is_stray,
   tie, times_in,
@@ -89,6 +90,7 @@ pub fn group(listed: [Entry]) -> Grouping {
     }
   }
 
+  problems.append(find_parted(groups, strays))
   Grouping { groups, strays, problems }
 }
 
@@ -320,6 +322,46 @@ fn find_time_clashes(groups: [Group], places: Map<Place, List<Size>>) -> List<Re
   }
 
   problems
+}
+
+// Files only look for pictures among those with times, so one may have missed the file that it's
+// really for. Renaming just one of the two would lose a picture's edits.
+fn find_parted(groups: [Group], strays: [Entry]) -> List<Remark> {
+  var homes = Map<Text, Size?>()
+  for position, each in groups {
+    for entry in each.entries { homes[key(entry.file.path())] = position }
+  }
+
+  var stray_pictures = Map<Text, Entry>()
+  for stray in strays {
+    homes[key(stray.file.path())] = none
+    if stray.file.kind() is :raw | :image | :video { stray_pictures[stem_key(stray.file)] = stray }
+  }
+
+  var problems = List<Remark>()
+  for entry in groups.flat_map(each => copy each.entries) + strays {
+    if entry.stamp is not none { continue }
+
+    home = homes[key(entry.file.path())]
+    if entry.file.extended() is some(extended) and homes.get(key(extended.path())) is some(other) {
+      if home != other { problems.push(parted(entry, extended)) }
+    } else if home is not none
+        and entry.file.kind() is :sidecar
+        and stray_pictures.get(stem_key(entry.file)) is some(stray) {
+      problems.push(parted(entry, stray.file))
+    }
+  }
+
+  problems
+}
+
+fn stem_key(file: File) -> Text { key(file.folder + file.stem) }
+
+fn parted(entry: Entry, owner: File) -> Remark {
+  remark(
+    entry,
+    "would be parted from {shlex.quote(owner.path())}; give that a time, or both one camera",
+  )
 }
 
 // The closest place comes first. IMG_1.CR2.xmp extends IMG_1.CR2.

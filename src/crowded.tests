@@ -64,7 +64,26 @@ pub fn pictures(lines: [Line]) -> List<List<Text>>? {
     for leader in leaders { by_leader.get_or_insert(leader, []).push(line.path()) }
   }
 
-  by_leader.map((_, paths) => paths.sorted()).sorted()
+  found = by_leader.map((_, paths) => paths.sorted()).sorted()
+  if lines.any(line => line.second is none and is_parted(line, lines, found)) { return none }
+  found
+}
+
+// Whether a file with no time isn't with the file that it extends, or else is a sidecar that
+// leaves a stray picture behind.
+fn is_parted(line: Line, lines: [Line], found: [List<Text>]) -> Bool {
+  beside = lines.filter(a => is_beside(a, line))
+  if beside.first_where(a => is_like(a.suffix, line.suffix.cut_last('.').0)) is some(extended) {
+    return picture_of(extended, found) != picture_of(line, found)
+  }
+
+  sidecar_suffixes.has(line.suffix)
+    and picture_of(line, found) is not none
+    and beside.any(a => picture_suffixes.has(a.suffix) and picture_of(a, found) is none)
+}
+
+fn picture_of(line: Line, found: [List<Text>]) -> Int? {
+  found.find_where(paths => paths.has(line.path()))
 }
 
 // The files that one with no time could join, or none if it may be a picture of its own.
