@@ -73,3 +73,9 @@ test "however they're listed, pictures come out as their cameras shot them" (see
     .map(roll => roll.map(picture => picture.files[0].path()))
   expect rolls.sorted() == shot
 }
+
+// Olympus puts the month and the day before the counter, as in P6130001 on June 13.
+test "a counter rolls over even if other digits come before it" {
+  expect stems(["om 10:00:00 P6130001.ORF", "om 10:00:00 P6139999.ORF"]) == "P6139999 P6130001"
+  expect listing_of(["om 10:00:00 P6139999.ORF", "om 10:00:01 P6130001.ORF"]).notes.is_empty()
+}
