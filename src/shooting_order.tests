@@ -50,12 +50,16 @@ test "however they're listed, pictures come out as their cameras shot them" (see
   for camera in 0..3 {
     var frame = [1, 95, 990, 8990, 9990][rng.below(5)], quarters = 0, paths = List<Text>()
     (width, has_fractions) = (rng.below(2) * 4, rng.below(2) == 0)
+
+    // A counter that's always four digits may come straight after others.
+    fixed_start = if width == 4 { ["", "P613", "5D04", "DSC0"][rng.below(4)] } else { "" }
     for _ in 0..12 {
       frame = (frame + rng.below(3)) % 9999 + 1
       quarters += [0, 0, 1, 6][rng.below(4)]
       time =
         "10:00:{(quarters / 4).zero_pad(2)}.{if has_fractions { quarters % 4 * 25 } else { 0 }}"
-      stem = "{camera}/5D{rng.below(2)}_{frame.zero_pad(width)}"
+      start = if fixed_start.is_empty() { "5D{rng.below(2)}_" } else { fixed_start }
+      stem = "{camera}/{start}{frame.zero_pad(width)}"
       lines.push("c{camera} {time} {stem}.CR2")
       if rng.below(2) == 0 {
         lines.push("c{camera} 10:00:{(quarters / 4 + 1).zero_pad(2)} {stem}.JPG")
@@ -68,10 +72,12 @@ test "however they're listed, pictures come out as their cameras shot them" (see
   }
 
   rng.shuffle(edit lines)
-  rolls = in_order(lines.map(line => line[..]))
+  listed = listing_of(lines.map(line => line[..]))
+  rolls = listed.pictures
     .chunks_by(picture => picture.camera)
     .map(roll => roll.map(picture => picture.files[0].path()))
   expect rolls.sorted() == shot
+  expect listed.notes.is_empty()
 }
 
 // Olympus puts the month and the day before the counter, as in P6130001 on June 13.
