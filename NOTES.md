@@ -24,7 +24,7 @@
 - Paths are compared without regard to case or to how accents are encoded, so two that differ only in that way are refused as a repeat. Spaces count, and cameras' names are compared exactly, apart from a byte order mark that begins the line.
 - If a line's fields are separated by spaces, a path that begins with a space needs `./` before it.
 - A path has at most 400 bytes, with 32 for its extensions, and no backslash, control character, or empty, `.` or `..` part, apart from a leading `/` or `./`. A camera's name has at most 64 bytes. Years are from 1900 to 2199.
-- Pictures with the same stamp go by frame number, and then by their main files' order in the listing. A clue can't overrule that. The frame number is the digits that end the stem, and a picture with none, or with one too large for 64 bits, goes first. If one of the frames is from 9000 to 9999, those under 1000 follow 9999.
+- Pictures with the same stamp go by frame number, and then by their main files' order in the listing. A clue can't overrule that. The frame number is the digits that end the stem, and a picture with none, or with one too large for 64 bits, goes first. The counter is its last four digits. If one is from 9000 to 9999, those under 1000 with the same digits before them follow 9999.
 - If a camera's frame numbers go back while its clock goes forward, apart from a rollover, the reply has a note.
 
 **Clocks and questions**

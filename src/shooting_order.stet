@@ -2,26 +2,26 @@
 import ./entries { Remark }
 import ./listing { Picture }
 
-// A camera's frame counter goes from 9999 back to 0001.
+// A camera's frame counter goes from 9999 back to 0001. Any digits before it stay as they are, so
+// P6139999 is followed by P6130001.
 const counter_size = 10_000
 const near_rollover = 1000
+
+// The pictures with one camera and stamp, and the same digits before their counters.
+data Burst { camera: Int, stamp: Int, leading_digits: Int }
 
 // The clock decides. In a burst that shares one stamp the frame numbers do, and then the listing.
 pub fn sorted(pictures: [Picture]) -> List<Picture> {
   claim is_permutation(result, pictures) and is_in_order(result)
 
   rolling_over = bursts_rolling_over(pictures)
-  ordered = pictures.sorted_by(picture => {
-    rolls_over = rolling_over.has((picture.camera, picture.stamp))
-    (picture.camera, picture.stamp, rank(picture, rolls_over), picture.line)
-  })
+  ordered = pictures.sorted_by(
+    picture => (picture.camera, picture.stamp, rank(picture, rolling_over), picture.line)
+  )
 
+  prove every burst: Burst { is_rolling_over(burst, ordered) == rolling_over.has(burst) }
   prove every each in ordered {
-    is_rolling_over(each.camera, each.stamp, ordered) == rolling_over.has((each.camera, each.stamp))
-  }
-
-  prove every each in ordered {
-    rank(each, rolling_over.has((each.camera, each.stamp))) == (frame_count(each, ordered) else -1)
+    rank(each, rolling_over) == (frame_count(each, ordered) else -1)
   }
 
   ordered
@@ -49,28 +49,29 @@ spec fn may_precede(a: Picture, b: Picture, pictures: [Picture]) -> Bool {
 // The frame number, as if the counter had gone on past 9999.
 spec fn frame_count(picture: Picture, pictures: [Picture]) -> Int? {
   number = frame(picture) else return none
-  has_rolled = number < 1000 and is_rolling_over(picture.camera, picture.stamp, pictures)
+  burst = Burst { camera: picture.camera, stamp: picture.stamp, leading_digits: number / 10_000 }
+  has_rolled = number % 10_000 < 1000 and is_rolling_over(burst, pictures)
   if has_rolled { number + 10_000 } else { number }
 }
 
-spec fn is_rolling_over(camera: Int, stamp: Int, pictures: [Picture]) -> Bool {
+spec fn is_rolling_over(burst: Burst, pictures: [Picture]) -> Bool {
   any each in pictures {
-    each.camera == camera and each.stamp == stamp and frame(each) is some(n) and 9000 <= n <= 9999
+    each.camera == burst.camera
+      and each.stamp == burst.stamp
+      and frame(each) is some(n)
+      and n / 10_000 == burst.leading_digits
+      and n % 10_000 >= 9000
   }
 }
 
-// Returns the camera and stamp of each burst that has a frame from the end of the counter.
-fn bursts_rolling_over(pictures: [Picture]) -> Set<(Int, Int)> {
-  claim every camera: Int {
-    every stamp: Int {
-      result.has((camera, stamp)) == is_rolling_over(camera, stamp, pictures)
-    }
-  }
+// Returns each burst that has a frame from the end of the counter.
+fn bursts_rolling_over(pictures: [Picture]) -> Set<Burst> {
+  claim every burst: Burst { result.has(burst) == is_rolling_over(burst, pictures) }
 
-  var bursts = Set<(Int, Int)>()
+  var bursts = Set<Burst>()
   for picture in pictures {
     if frame(picture) is some(number) and is_before_rollover(number) {
-      bursts.add((picture.camera, picture.stamp))
+      bursts.add(Burst.of(picture, number))
     }
   }
 
@@ -86,7 +87,7 @@ pub fn find_step_back(ordered: [Picture]) -> Remark? {
 
     from = frame(earlier) else continue
     to = frame(later) else continue
-    if to < from and not (is_before_rollover(from) and to < near_rollover) {
+    if to < from and not is_rollover(from, to) {
       return Remark.on(
         later.line,
         later.files[0],
@@ -99,12 +100,23 @@ pub fn find_step_back(ordered: [Picture]) -> Remark? {
   none
 }
 
-fn rank(picture: Picture, rolls_over: Bool) -> Int {
-  number = frame(picture) else return -1
-  if rolls_over and number < near_rollover { number + counter_size } else { number }
+fn Burst.of(picture: Picture, number: Int) -> Burst {
+  Burst { camera: picture.camera, stamp: picture.stamp, leading_digits: number / counter_size }
 }
 
-fn is_before_rollover(number: Int) -> Bool { counter_size - near_rollover <= number < counter_size }
+fn rank(picture: Picture, rolling_over: Set<Burst>) -> Int {
+  number = frame(picture) else return -1
+  has_rolled = is_after_rollover(number) and rolling_over.has(Burst.of(picture, number))
+  if has_rolled { number + counter_size } else { number }
+}
+
+fn is_rollover(from: Int, to: Int) -> Bool {
+  is_before_rollover(from) and is_after_rollover(to) and from / counter_size == to / counter_size
+}
+
+fn is_before_rollover(number: Int) -> Bool { number % counter_size >= counter_size - near_rollover }
+
+fn is_after_rollover(number: Int) -> Bool { number % counter_size < near_rollover }
 
 // The stem IMG_0042 is frame 42 of the series IMG_.
 fn series(picture: Picture) -> [u8] {
