@@ -85,3 +85,13 @@ test "a counter rolls over even if other digits come before it" {
   expect stems(["om 10:00:00 P6130001.ORF", "om 10:00:00 P6139999.ORF"]) == "P6139999 P6130001"
   expect listing_of(["om 10:00:00 P6139999.ORF", "om 10:00:01 P6130001.ORF"]).notes.is_empty()
 }
+
+test "a clock that was reset is noticed, even if a video is next to the step" {
+  reset = in_order([
+    "r5 10:00:00 IMG_0001.CR2",
+    "r5 10:01:00 IMG_0002.CR2",
+    "r5 00:00:10 IMG_0003.CR2",
+    "r5 00:01:10 MVI_0004.MP4",
+  ])
+  expect find_step_back(reset)?.line == 1
+}
