@@ -95,3 +95,34 @@ test "a clock that was reset is noticed, even if a video is next to the step" {
   ])
   expect find_step_back(reset)?.line == 1
 }
+
+test "there's a note just when photos or videos come out of shooting order" (seed: u64) {
+  var rng = random.new(seed), lines = List<Text>(), clock = 600
+  (first_frame, changed_at) = ([1, 5000, 9995][rng.below(3)], rng.below(12))
+  for i in 0..12 {
+    clock += if i == changed_at { 5 - 10 * rng.below(30) } else { 10 }
+    frame = ((first_frame + i - 1) % 9999 + 1).zero_pad(4)
+    name =
+      ["IMG_{frame}.CR2", "IMG_{frame}.CR2", "MVI_{frame}.MP4", "take {i} edit.JPG"][rng.below(4)]
+    lines.push("r5 10:{(clock / 60).zero_pad(2)}:{(clock % 60).zero_pad(2)} {name}")
+  }
+
+  listed = listing_of(lines.map(line => line[..]))
+  are_in_order = ["IMG_", "MVI_"].all(
+    start => listed.pictures
+      .filter(picture => picture.files[0].stem.starts_with(start))
+      .map(picture => picture.line)
+      .is_sorted()
+  )
+  expect (lines, listed.notes.is_empty()) == (lines, are_in_order)
+}
+
+test "a clock that was reset is noticed on a day when the counter rolled over" {
+  reset = ["r5 10:00:00 I_8500.CR2", "r5 00:00:10 I_9999.CR2", "r5 00:01:00 I_0001.CR2"]
+  expect find_step_back(in_order(reset))?.line == 1
+}
+
+test "videos that share the photos' counter may be far from its rollover" {
+  day = ["r5 10:00:00 MVI_8500.MP4", "r5 11:00:00 I_9999.CR2", "r5 11:00:01 I_0001.CR2"]
+  expect find_step_back(in_order(day + ["r5 12:00:00 MVI_1500.MP4"])) is none
+}
