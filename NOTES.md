@@ -25,7 +25,7 @@
 - If a line's fields are separated by spaces, a path that begins with a space needs `./` before it.
 - A path has at most 400 bytes, with 32 for its extensions, and no backslash, control character, or empty, `.` or `..` part, apart from a leading `/` or `./`. A camera's name has at most 64 bytes. Years are from 1900 to 2199.
 - Pictures with the same stamp go by frame number, and then by their main files' order in the listing. A clue can't overrule that. The frame number is the digits that end the stem, and a picture with none, or with one too large for 64 bits, goes first. The counter is its last four digits. If one is from 9000 to 9999, those under 1000 with the same digits before them follow 9999.
-- If a camera's frame numbers go back while its clock goes forward, apart from a rollover, the reply has a note.
+- If a camera's frame numbers go back while its clock goes forward, apart from a rollover, the reply has a note. Only names that are alike up to their frame numbers are compared. Under 10000, a leap forward of over 5000 counts as going back across a rollover.
 
 **Clocks and questions**
 - A picture was taken at some point in the second that begins at its stamp.

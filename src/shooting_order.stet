@@ -81,23 +81,35 @@ fn bursts_rolling_over(pictures: [Picture]) -> Set<Burst> {
 // Finds the first picture whose frame number went back although its time went forward, which is
 // what a clock that was set back leaves behind. The pictures are one camera's.
 pub fn find_step_back(ordered: [Picture]) -> Remark? {
-  for i in 1..ordered.size {
-    (earlier, later) = (ordered[i - 1], ordered[i])
-    if series(earlier) != series(later) { continue }
-
-    from = frame(earlier) else continue
+  // Each is compared with the last of its own series, since a video or an edit may come between.
+  var last_in_series = Map<List<u8>, Size>(), last_rollover = 0
+  for at, later in ordered {
     to = frame(later) else continue
-    if to < from and not is_rollover(from, to) {
+    previous = last_in_series.get(series(later)) else at
+    last_in_series[copy series(later)] = at
+
+    earlier = ordered[previous]
+    from = frame(earlier) else panic("only pictures with frame numbers are kept")
+    if is_rollover(from, to) {
+      last_rollover = at
+    } else if is_step_back(from, to, has_rolled_over: last_rollover > previous) {
       return Remark.on(
         later.line,
         later.files[0],
-        "has a lower number than line {earlier.line} but a later time;"
+        "has an earlier frame number than line {earlier.line} but a later time;"
           + " if the clock was changed, list the pictures after the change as another camera",
       )
     }
   }
 
   none
+}
+
+// `has_rolled_over` says whether another series, which may share the counter, rolled over between
+// the two frames. A leap of over half the counter is taken for a step back across its rollover.
+fn is_step_back(from: Int, to: Int, has_rolled_over: Bool) -> Bool {
+  is_leap = max(from, to) < counter_size and (to - from).abs() > counter_size / 2
+  if to < from { not (is_leap and has_rolled_over) } else { is_leap }
 }
 
 fn Burst.of(picture: Picture, number: Int) -> Burst {
