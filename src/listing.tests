@@ -42,3 +42,9 @@ test "only the first problems are spelled out" {
   lines = describe("problem", List.filled(25, Remark { line: 1, text: "bad" }))
   expect lines.size == 21 and lines[20] == "problem and 5 more"
 }
+
+test "a stray's path doesn't find its namesake in another folder" {
+  listed = listing_of(["r5 10:00:00 x/a.JPG", "z6 - a.JPG"])
+  expect listed.find("a.JPG") fails Refusal { code: :picture, .. }
+  expect listed.find("x/a.JPG") == 0
+}
