@@ -1,3 +1,5 @@
+import random
+import ./crowded
 import ./helpers { entries_of, listing_of }
 
 fn sample() -> Listing {
@@ -47,4 +49,17 @@ test "a stray's path doesn't find its namesake in another folder" {
   listed = listing_of(["r5 10:00:00 x/a.JPG", "z6 - a.JPG"])
   expect listed.find("a.JPG") fails Refusal { code: :picture, .. }
   expect listed.find("x/a.JPG") == 0
+}
+
+test "a listed file's path finds the picture that has that file, or else none" (seed: u64) {
+  var rng = random.new(seed)
+  for _ in 0..40 {
+    lines = crowded.draw(edit rng)
+    listed = Listing(crowded.entries_from(lines), []) catch _ { continue }
+    for path in lines.map(line => line.path()) {
+      found: Size? = listed.find(path) catch _ { none }
+      owner = listed.pictures.find_where(picture => picture.files.any(file => file.path() == path))
+      expect (path, found) == (path, owner)
+    }
+  }
 }
