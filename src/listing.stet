@@ -136,6 +136,9 @@ fn Listing.index_files(edit self) {
       }
     }
   }
+
+  // A stray's whole path means that file, and not a namesake in some folder.
+  for stray in @strays { _ = @by_name.swap_remove(key(stray.path())) }
 }
 
 // Finds a picture by the path of any of its files, or by a name or stem that only it has.
