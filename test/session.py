@@ -1,5 +1,5 @@
 #!/usr/bin/env python3
-"""Runs three sessions at once against the built server: a real wedding, and the largest sizes."""
+"""Runs sessions at once against the built server: real renames, and the largest sizes."""
 import os
 import random
 import shlex
@@ -11,6 +11,7 @@ from datetime import datetime, timedelta
 from pathlib import Path
 
 PORT = int(os.environ["PORT"])
+README = Path(__file__).resolve().parent.parent / "README.md"
 
 
 class Session:
@@ -67,18 +68,28 @@ def files_in(folder):
     return {str(path.relative_to(folder)): path.read_text() for path in folder.rglob("*") if path.is_file()}
 
 
+def make_files(folder, paths):
+    """Each file holds its first path."""
+    for path in paths:
+        (folder / path).parent.mkdir(parents=True, exist_ok=True)
+        (folder / path).write_text(path)
+
+
 def move(folder, keyword, reply):
-    script = "".join(f"mv -n -- {pair}\n" for pair in picked(keyword, reply))
-    subprocess.run(["sh", "-e"], input=script.encode(), cwd=folder, check=True)
+    """Runs README.md's own commands for one of the lists, and returns whether they succeeded."""
+    blocks = [block for block in README.read_text().split("\n\n") if "reply.txt |" in block]
+    commands = [line for line in blocks[0].splitlines() if f"s/^{keyword} /" in line]
+    (folder / "reply.txt").write_text("\n".join(reply) + "\n")
+    shell = subprocess.run(["sh", "-c", "\n".join(commands)], cwd=folder, capture_output=True)
+    (folder / "reply.txt").unlink()
+    return shell.returncode == 0
 
 
 def rename_real_files():
     """Answers every question truthfully, and has a shell carry out both lists."""
     lines, truth = shoot_wedding(random.Random(1))
     folder = Path("wedding")
-    for path in truth:
-        (folder / path).parent.mkdir(parents=True, exist_ok=True)
-        (folder / path).write_text(path)
+    make_files(folder, truth)
 
     session = Session()
     reply = session.send(listing(lines))
@@ -91,7 +102,7 @@ def rename_real_files():
     assert len(picked("part", session.send("NAME 'Ann & Bo' 1h"))) == 3
 
     reply = session.send("CONFIRM")
-    move(folder, "rename", reply)
+    assert move(folder, "rename", reply)
     renamed = files_in(folder)
     assert sorted(renamed.values()) == sorted(truth)
 
@@ -104,8 +115,32 @@ def rename_real_files():
         assert at > latest.get(camera, 0) and at > max(latest.values(), default=0) - 5
         latest[camera] = at
 
-    move(folder, "reverse", reply)
+    assert move(folder, "reverse", reply)
     assert files_in(folder) == {path: path for path in truth}
+
+
+def rename_on_a_changed_disk():
+    """Has each file go missing, each new name be taken, and the renames stop after each one."""
+    paths = ["a.CR2", "a.xmp", "it's b.CR2", "c.CR2"]
+    session = Session()
+    session.send(listing(f"r5 {stamp(i)} {path}" for i, path in enumerate(paths)))
+    session.send("NAME w")
+    reply = session.send("CONFIRM")
+    renames = [shlex.split(pair) for pair in picked("rename", reply)]
+
+    for i, (old, new) in enumerate(renames):
+        folder = Path(f"stopped-{i}")
+        make_files(folder, paths)
+        for source, target in renames[:i]:
+            (folder / source).rename(folder / target)
+        move(folder, "reverse", reply)
+        assert files_in(folder) == {path: path for path in paths}, "it wasn't undone"
+
+        for name, on_disk in [("missing", set(paths) - {old}), ("taken", [*paths, new])]:
+            folder = Path(f"{name}-{i}")
+            make_files(folder, on_disk)
+            assert not move(folder, "rename", reply), f"no error for {folder}"
+            assert files_in(folder) == {path: path for path in on_disk}, f"{folder} was changed"
 
 
 def timed(session, request, expected="OK"):
@@ -147,7 +182,8 @@ def main():
     try:
         assert server.stdout.readline().startswith(b"listening")
         with ThreadPoolExecutor() as pool:
-            clients = [pool.submit(f) for f in [rename_real_files, largest_listing, most_clues]]
+            sessions = [rename_real_files, rename_on_a_changed_disk, largest_listing, most_clues]
+            clients = [pool.submit(f) for f in sessions]
         for client in clients:
             client.result()
         server.terminate()
