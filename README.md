@@ -63,10 +63,15 @@ Lines marked `>` are the client's.
     reverse r5/wedding-01-0001.CR3 r5/IMG_1.CR3
     OK 6 files to rename
 
-Paths in replies are quoted for a POSIX shell. With the reply to CONFIRM saved in reply.txt, these carry it out and undo it:
+Paths in replies are quoted for a POSIX shell. With the reply to CONFIRM saved in reply.txt, this carries it out. The server can't see the disk, so it first checks that each file is there and each new name is free:
 
-    sed -n 's/^rename /mv -n -- /p' reply.txt | sh -e
-    sed -n 's/^reverse /mv -n -- /p' reply.txt | sh -e
+    check() { [ -e "$1" ] && [ ! -e "$2" ] || { echo "can't rename $1 to $2" >&2; exit 1; }; }
+    (eval "$(sed -n 's/^rename /check /p' reply.txt)") &&
+      sed -n 's/^rename /mv -n -- /p' reply.txt | sh -e
+
+This undoes it, even if it stopped partway. It then complains of the files that hadn't been renamed, and goes on:
+
+    sed -n 's/^reverse /mv -n -- /p' reply.txt | sh
 
 ## The protocol
 A request is a line of UTF-8, with words quoted as in a shell. Each line of a reply begins with a keyword, and the last begins with `OK` or `ERR CODE`. A refused request changes nothing. The codes are `unknown`, `usage`, `state`, `limit`, `listing`, `picture`, `clue`, `conflict`, `taken` and `closing`.

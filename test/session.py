@@ -77,10 +77,9 @@ def make_files(folder, paths):
 
 def move(folder, keyword, reply):
     """Runs README.md's own commands for one of the lists, and returns whether they succeeded."""
-    blocks = [block for block in README.read_text().split("\n\n") if "reply.txt |" in block]
-    commands = [line for line in blocks[0].splitlines() if f"s/^{keyword} /" in line]
+    [commands] = [block for block in README.read_text().split("\n\n") if f"s/^{keyword} /" in block]
     (folder / "reply.txt").write_text("\n".join(reply) + "\n")
-    shell = subprocess.run(["sh", "-c", "\n".join(commands)], cwd=folder, capture_output=True)
+    shell = subprocess.run(["sh", "-c", commands], cwd=folder, capture_output=True)
     (folder / "reply.txt").unlink()
     return shell.returncode == 0
 
