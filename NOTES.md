@@ -2,6 +2,9 @@
 
 ## Open questions about the spec
 - **What is a camera's shooting order?** It's taken to be the order of that camera's own clock, with frame numbers breaking ties. A camera whose clock was changed partway has to be listed as two cameras.
+- **Should a burst go by the camera's number when another was added to the name?** It goes by the digits that end the stem. So with one stamp, IMG_0042-2 comes before IMG_0041, with no note, and a clue can't mend it. Using the longest number instead would misorder names such as 20260613_140322_001.
+- **What about a camera whose clock was stuck?** All its pictures are taken to be from one second. If its frames run from under 1000 to past 9000, those under 1000 go last, with no note. Such a listing could be refused instead.
+- **Are namesakes from one camera in different folders one picture?** Only if they're stamped within 2 seconds. So a JPEG stamped 3 seconds after its raw file gets another base name, and two bodies that are listed as one camera could share one. Neither has a note. A note for each reused name would also come with every counter that goes right round.
 - **Do clocks drift?** Each clock is taken to be wrong by one fixed amount all day. A SAME clue has a tolerance, which absorbs a little drift.
 - **Does a session outlive its connection?** No. The spec speaks of a dialogue, so the server saves nothing and has no accounts.
 
@@ -29,8 +32,9 @@
 
 **Clocks and questions**
 - A picture was taken at some point in the second that begins at its stamp.
+- A file that keeps its name can't be used in a clue.
 - The first camera that has a time in the listing is the reference, and corrected times are on its clock. A clock that no clue ties to it is shown against the first earlier camera that it's tied to.
-- Names use the middle of each clock's range. If the range has an open end, they use the error nearest to none.
+- Names fix one clock at a time, the best known first, in the middle of the range that those before it have left. If the range has an open end, they use the error nearest to none.
 - A pair is in doubt if the two clocks' range leaves room for either order by more than 2 seconds. The best question is the one whose worse answer settles the most such pairs between its two cameras.
 - A forgotten clue's number isn't used again.
 
