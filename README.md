@@ -94,21 +94,21 @@ A picture is named by the path of any of its files, or by a file name or stem th
 
 A listing's line is `CAMERA TIME PATH`, in any order of lines. The path is the rest of the line, unquoted. The time is what the camera's clock showed, as in `2026-06-13T14:03:22.25`, with no zone. If the fields are separated by tabs, the camera may have spaces and the time may be Exif's `2026:06:13 14:03:22`. Write `-` for a time or a camera that a companion doesn't have. NOTES.md says how companions are matched.
 
-A session takes up to 50,000 files in 8 MiB, 32 cameras and 1,000 clues. At that size a request takes a second or so, and the server needs about 450 MB. With 10,000 files it needs about 30 MB.
+A session takes up to 50,000 files in 8 MiB, 32 cameras and 1,000 clues. At that size a request takes a second or so, though a contradiction that needs all 1,000 clues takes half a minute, and the server needs about 450 MB. With 10,000 files it needs about 30 MB.
 
 ## What's proved
-The proofs begin with the listing's lines as they were read, and end with the text of a request's reply. They take each clock to be wrong by one fixed amount, and don't say that a request never panics.
+The proofs begin with the listing's lines and the commands as they were read, and end with the text of a request's reply. They take each clock to be wrong by one fixed amount, and don't say that a request never panics.
 
 **Pictures,** in a listing that's accepted:
 - Each listed file is in exactly one picture, or is a stray that keeps its name.
-- Two files with times are one picture just when they have the same camera and stem, and are stamped within 2 seconds. A file with no time is tied more closely to its picture than to any other, by the order in NOTES.md, and a stray is tied to none. src/belonging.stet has the exact rules.
+- Two files with times are one picture just when they have the same camera and stem, and are stamped within 2 seconds. Counting only files that have times, one with no time is tied more closely to its picture than to any other, by the order in NOTES.md, and a stray is tied to none. src/belonging.stet has the exact rules.
 - Each camera's pictures are in the order of their stamps, then their frame numbers, and then their lines.
 
 **Clues and clocks**
 - A clue is only called a contradiction if it can't be true along with the cameras' stamps and the earlier clues that are picked out to be shown.
 - A clue, or any other request about the listing, changes nothing if it's refused.
 - FORGET takes back just the numbered clue, and is only refused if there's none. No other request loses a clue.
-- If the clues are true, each `clock` line is true as it's written, with its sign, its rounding and the camera that it's shown against. The proof would allow a line that says `unknown`.
+- If the clues are true, each `clock` line is true as it's written, with its sign, its rounding and the camera that it's shown against. The proof would allow a range that's too wide, or a line that says `unknown`.
 
 **Names**
 - The sequence has each picture once, numbered from 1. It keeps each camera's order, and follows every BEFORE and AFTER clue. This rests on the check of the timeline, below.
@@ -122,9 +122,12 @@ Both checks are proved to let nothing wrong through. That they pass when they sh
 - No rename's target is a listed file, or another rename's target. NAME checks this, and if it fails, refuses with `ERR taken` and keeps the session. It's proved that CONFIRM only gives a list that passed. The server can't know about files that weren't listed.
 
 ## What's only tested
-- Reading a line, and what the proofs take from it: where a stem ends, a file's kind, its frame number, and which names differ only in case or encoding. Finding the picture that a clue names.
+- Reading a line, and what the proofs take from it: where the path begins, where a stem ends, a file's kind, its frame number, and which names differ only in case or encoding.
+- Reading a command, including that AFTER is BEFORE the other way around, and finding the picture that a clue names.
+- That a sidecar stays with the file that it extends, when that file has no time or an unknown extension.
+- That stamps and frame numbers give the order in which a camera really shot, and the note when they don't.
 - Which listings and prefixes are refused, including a prefix that clashes with a folder. Drawn listings are compared with a slow model, and then renamed and restored.
 - That every contradiction is found, that none of the clues shown is spare, that a clock is shown against the first camera that it's tied to, that ranges are as narrow as they can be, and that no question would settle more pairs between its two cameras. These are compared with a slow model.
-- Which clue a bare answer gives, the pauses, and that the names sort in the order of the sequence.
+- Which clue a bare answer gives, that names have her prefix, which pictures NAME's outline shows, the pauses, and that the names sort in the order of the sequence.
 - The quoting of paths, and the wording of `name` lines, of conflicts and of all else but the `clock`, `rename` and `reverse` lines. Drawn dialogues are checked against a plain record of their clues and previews.
-- The connection, which carries a session from one request to the next. test/session.py plays a wedding through the built server, renames real files and restores them, and runs the largest sizes.
+- The connection, which carries a session from one request to the next. test/session.py plays a wedding through the built server, renames real files and restores them with the commands above, and runs the largest sizes.
