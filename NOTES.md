@@ -1,12 +1,7 @@
 # Notes
 
 ## Open questions about the spec
-- **What is a camera's shooting order?** It's taken to be the order of that camera's own clock, with frame numbers breaking ties. A camera whose clock was changed partway has to be listed as two cameras.
-- **Should a burst go by the camera's number when another was added to the name?** It goes by the digits that end the stem. So with one stamp, IMG_0042-2 comes before IMG_0041, with no note, and a clue can't mend it. Using the longest number instead would misorder names such as 20260613_140322_001.
-- **What about a camera whose clock was stuck?** All its pictures are taken to be from one second. If its frames run from under 1000 to past 9000, those under 1000 go last, with no note. Such a listing could be refused instead.
-- **Are namesakes from one camera in different folders one picture?** Only if they're stamped within 2 seconds. So a JPEG stamped 3 seconds after its raw file gets another base name, and two bodies that are listed as one camera could share one. Neither has a note. A note for each reused name would also come with every counter that goes right round.
-- **Do clocks drift?** Each clock is taken to be wrong by one fixed amount all day. A SAME clue has a tolerance, which absorbs a little drift.
-- **Does a session outlive its connection?** No. The spec speaks of a dialogue, so the server saves nothing and has no accounts.
+None.
 
 ## Rules that must always hold
 1. Pictures from one camera keep their shooting order.
@@ -15,6 +10,8 @@
 4. If my clues are true, each clock's real error is within the range that I'm shown.
 5. The new names follow every clue that I gave, and what I confirm is what I previewed.
 6. The rename list never overwrites one of my listed files, and the reverse list puts every name back.
+7. Pictures with one camera and stamp are named in the order of their frame numbers, allowing for a rollover, whatever order I list them in.
+8. A note never changes a name, and never gets a listing refused.
 
 ## Other rules
 **Pictures**
@@ -27,16 +24,26 @@
 - Paths are compared without regard to case or to how accents are encoded, so two that differ only in that way are refused as a repeat. Spaces count, and cameras' names are compared exactly, apart from a byte order mark that begins the line.
 - If a line's fields are separated by spaces, a path that begins with a space needs `./` before it.
 - A path has at most 400 bytes, with 32 for its extensions, and no backslash, control character, or empty, `.` or `..` part, apart from a leading `/` or `./`. A camera's name has at most 64 bytes. Years are from 1900 to 2199.
+
+**Shooting order**
+- A camera's shooting order is that of its own clock, and then of its frame numbers. A camera whose clock was changed partway has to be listed as two cameras.
 - Pictures with the same stamp go by frame number, and then by their main files' order in the listing. A clue can't overrule that. The frame number is the digits that end the stem, and a picture with none, or with one too large for 64 bits, goes first. The counter is its last four digits. If one is from 9000 to 9999, those under 1000 with the same digits before them follow 9999.
-- If a camera's frame numbers go back while its clock goes forward, apart from a rollover, the reply has a note. Only names that are alike up to their frame numbers are compared. Under 10000, a leap forward of over 5000 counts as going back across a rollover.
+
+**Notes in the reply to a listing**
+- They're about changed clocks, stuck clocks, namesakes and files that keep their names, in that order. The first 20 are shown, and the rest are counted.
+- If a camera's frame numbers go back while its clock goes forward, apart from a rollover, it gets a note about a changed clock. Only names that are alike up to their frame numbers are compared. Under 10000, a leap forward of over 5000 counts as going back across a rollover.
+- If more than 200 of a camera's pictures have exactly the same stamp, it gets one note that its clock may be stuck. The note is about the earliest such stamp, gives how many share it, and is on the line of the one that's named first. These notes go in the order of the cameras.
+- A picture gets one note if an earlier picture from its camera has the same stem, whatever its case, and a time at most 60 seconds before its own. The note gives the line of the nearest one, and they stay two pictures. These notes go in the order of their lines.
 
 **Clocks and questions**
+- Clocks don't drift: each is wrong by one fixed amount all day.
 - A picture was taken at some point in the second that begins at its stamp.
 - A file that keeps its name can't be used in a clue.
 - The first camera that has a time in the listing is the reference, and corrected times are on its clock. A clock that no clue ties to it is shown against the first earlier camera that it's tied to.
 - Names fix one clock at a time, the best known first, in the middle of the range that those before it have left. If the range has an open end, they use the error nearest to none.
 - A pair is in doubt if the two clocks' range leaves room for either order by more than 2 seconds. The best question is the one whose worse answer settles the most such pairs between its two cameras.
 - A forgotten clue's number isn't used again.
+- A contradiction that needs all 1,000 clues may take as long as README.md says.
 
 **Names**
 - A base name is PREFIX-PART-NUMBER. The number runs on through the parts, and both grow wider if they have to.
@@ -45,5 +52,6 @@
 - Names can be confirmed while pairs are still in doubt. The reply to NAME says how many.
 
 **Connections**
+- Nothing outlives a connection, so the server saves nothing and has no accounts.
 - A line has at most 2,048 bytes. Before a listing is accepted, a line that isn't a command closes the connection. After that it's only refused.
 - A session ends after 10 minutes of silence, or 12 hours once it has a listing.
