@@ -126,3 +126,44 @@ test "videos that share the photos' counter may be far from its rollover" {
   day = ["r5 10:00:00 MVI_8500.MP4", "r5 11:00:00 I_9999.CR2", "r5 11:00:01 I_0001.CR2"]
   expect find_step_back(in_order(day + ["r5 12:00:00 MVI_1500.MP4"])) is none
 }
+
+test "a burst follows its frame numbers when an import has added to its names" {
+  burst = ["a 14:00:00 IMG_0043-2.CR3", "a 14:00:00 IMG_0041-2.CR3", "a 14:00:00 IMG_0042-2.CR3"]
+  expect stems(burst) == "IMG_0041-2 IMG_0042-2 IMG_0043-2"
+  expect listing_of(burst).notes.is_empty()
+}
+
+test "pictures with one frame number go by the number that was added to it" {
+  burst = [
+    "a 14:00:00 IMG_0042-2.CR3",
+    "a 14:00:00 IMG_0043-Edit.TIF",
+    "a 14:00:00 IMG_0042 (1).CR3",
+    "a 14:00:00 IMG_0042.CR3",
+    "a 14:00:00 IMG_0041.CR3",
+  ]
+  expect stems(burst) == "IMG_0041 IMG_0042 IMG_0042 (1) IMG_0042-2 IMG_0043-Edit"
+  expect listing_of(burst).notes.is_empty()
+}
+
+test "a counter rolls over even if something was added after it" {
+  burst = ["a 14:00:00 IMG_0001-2.CR3", "a 14:00:00 IMG_9999-2.CR3", "a 14:00:00 IMG_9998.CR3"]
+  expect stems(burst) == "IMG_9998 IMG_9999-2 IMG_0001-2"
+  expect listing_of(burst).notes.is_empty()
+}
+
+test "a frame number is the last long run of digits, or else the digits that end the stem" {
+  expect stems(["a 14:00:00 20260613_140000_002.jpg", "a 14:00:00 20260613_140000_001.jpg"])
+    == "20260613_140000_001 20260613_140000_002"
+  expect stems(["a 14:00:00 IMG_10.JPG", "a 14:00:00 IMG_9.JPG", "a 14:00:00 cover.JPG"])
+    == "cover IMG_9 IMG_10"
+}
+
+test "a changed clock is noticed between stems that are alike on both sides of the frame number" {
+  later = "a 14:00:05 IMG_0001-2.JPG"
+  [note] = listing_of([later, "a 14:00:00 IMG_0002-2.JPG"]).notes else panic("expected one note")
+  expect note.line == 1
+  expect note.text.starts_with("IMG_0001-2.JPG has an earlier frame number than line 2 ")
+
+  unlike = each("IMG_0002", "IMG_0002-3", "IMG_0002_2", "DSC_0002-2")
+  expect listing_of([later, "a 14:00:00 {unlike}.JPG"]).notes.is_empty()
+}
