@@ -45,6 +45,21 @@ test "a counter with five digits doesn't roll over" {
     == "I_9999 I_10000 I_10001"
 }
 
+// What imports and editors add to the names of one frame's pictures, in the order they should have.
+fn draw_additions(edit rng: random.Rng) -> List<Text> {
+  var drawn = List<Text>(), number = 0
+  for i in 0..1 + rng.below(3) {
+    if i == 0 and rng.below(2) == 0 {
+      drawn.push(["", "-Edit", " copy"][rng.below(3)])
+    } else {
+      number += 1 + rng.below(12)
+      drawn.push(["-{number}", " ({number})", "_v99-{number}-Edit"][rng.below(3)])
+    }
+  }
+
+  drawn
+}
+
 test "however they're listed, pictures come out as their cameras shot them" (seed: u64) {
   var rng = random.new(seed), lines = List<Text>(), shot = List<List<Text>>()
   for camera in 0..3 {
@@ -53,19 +68,23 @@ test "however they're listed, pictures come out as their cameras shot them" (see
 
     // A counter that's always four digits may come straight after others.
     fixed_start = if width == 4 { ["", "P613", "5D04", "DSC0"][rng.below(4)] } else { "" }
+    has_additions = width == 4 and rng.below(2) == 0
     for _ in 0..12 {
       frame = (frame + rng.below(3)) % 9999 + 1
       quarters += [0, 0, 1, 6][rng.below(4)]
       time =
         "10:00:{(quarters / 4).zero_pad(2)}.{if has_fractions { quarters % 4 * 25 } else { 0 }}"
       start = if fixed_start.is_empty() { "5D{rng.below(2)}_" } else { fixed_start }
-      stem = "{camera}/{start}{frame.zero_pad(width)}"
-      lines.push("c{camera} {time} {stem}.CR2")
-      if rng.below(2) == 0 {
-        lines.push("c{camera} 10:00:{(quarters / 4 + 1).zero_pad(2)} {stem}.JPG")
-      }
+      additions: List<Text> = if has_additions { draw_additions(edit rng) } else { [""] }
+      for addition in additions {
+        stem = "{camera}/{start}{frame.zero_pad(width)}{addition}"
+        lines.push("c{camera} {time} {stem}.CR2")
+        if rng.below(2) == 0 {
+          lines.push("c{camera} 10:00:{(quarters / 4 + 1).zero_pad(2)} {stem}.JPG")
+        }
 
-      paths.push("{stem}.CR2")
+        paths.push("{stem}.CR2")
+      }
     }
 
     shot.push(paths)
@@ -99,9 +118,10 @@ test "a clock that was reset is noticed, even if a video is next to the step" {
 test "there's a note just when photos or videos come out of shooting order" (seed: u64) {
   var rng = random.new(seed), lines = List<Text>(), clock = 600
   (first_frame, changed_at) = ([1, 5000, 9995][rng.below(3)], rng.below(12))
+  added = each("", "-2", " (1)", "-Edit")
   for i in 0..12 {
     clock += if i == changed_at { 5 - 10 * rng.below(30) } else { 10 }
-    frame = ((first_frame + i - 1) % 9999 + 1).zero_pad(4)
+    frame = ((first_frame + i - 1) % 9999 + 1).zero_pad(4) + added
     name =
       ["IMG_{frame}.CR2", "IMG_{frame}.CR2", "MVI_{frame}.MP4", "take {i} edit.JPG"][rng.below(4)]
     lines.push("r5 10:{(clock / 60).zero_pad(2)}:{(clock % 60).zero_pad(2)} {name}")
