@@ -27,11 +27,13 @@ None.
 
 **Shooting order**
 - A camera's shooting order is that of its own clock, and then of its frame numbers. A camera whose clock was changed partway has to be listed as two cameras.
-- Pictures with the same stamp go by frame number, and then by their main files' order in the listing. A clue can't overrule that. The frame number is the digits that end the stem, and a picture with none, or with one too large for 64 bits, goes first. The counter is its last four digits. If one is from 9000 to 9999, those under 1000 with the same digits before them follow 9999.
+- The frame number is the stem's last run of three or more digits, or if there's no such run, the digits that end it. A number that's too large for 64 bits, which means 2^63 or more, counts as none.
+- Pictures with the same stamp go by frame number, then by the last run of digits after it, as a number, and then by their main files' order in the listing. For both numbers, none goes first, and pictures with no frame number go by the listing alone. A clue can't overrule this order.
+- The counter is a frame number's last four digits. Among pictures with the same stamp, if one is from 9000 to 9999, those under 1000 with the same digits before them follow 9999.
 
 **Notes in the reply to a listing**
 - They're about changed clocks, stuck clocks, namesakes and files that keep their names, in that order. The first 20 are shown, and the rest are counted.
-- If a camera's frame numbers go back while its clock goes forward, apart from a rollover, it gets a note about a changed clock. Only names that are alike up to their frame numbers are compared. Under 10000, a leap forward of over 5000 counts as going back across a rollover.
+- If a camera's frame numbers go back while its clock goes forward, apart from a rollover, it gets a note about a changed clock. Only stems that are exactly alike both before and after their frame numbers are compared. Under 10000, a leap forward of over 5000 counts as going back across a rollover.
 - If more than 200 of a camera's pictures have exactly the same stamp, it gets one note that its clock may be stuck. The note is about the earliest such stamp, gives how many share it, and is on the line of the one that's named first. These notes go in the order of the cameras.
 - A picture gets one note if an earlier picture from its camera has the same stem, whatever its case, and a time at most 60 seconds before its own. The note gives the line of the nearest one, and they stay two pictures. These notes go in the order of their lines.
 

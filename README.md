@@ -94,6 +94,8 @@ A picture is named by the path of any of its files, or by a file name or stem th
 
 A listing's line is `CAMERA TIME PATH`, in any order of lines. The path is the rest of the line, unquoted. The time is what the camera's clock showed, as in `2026-06-13T14:03:22.25`, with no zone. If the fields are separated by tabs, the camera may have spaces and the time may be Exif's `2026:06:13 14:03:22`. Write `-` for a time or a camera that a companion doesn't have. NOTES.md says how companions are matched.
 
+A camera's pictures with one stamp go by frame number, which is the stem's last run of three or more digits, or else the digits that end it. So IMG_0041-2 comes before IMG_0042, and that before IMG_0042-2. The rule can't always be right: with one stamp, 2026-day-100 comes before 2026-day-99. A clue can't overrule it, but listing them with different times does.
+
 A session takes up to 50,000 files in 8 MiB, 32 cameras and 1,000 clues. At that size a request takes a second or so, though a contradiction that needs all 1,000 clues takes half a minute, and the server needs about 450 MB. With 10,000 files it needs about 30 MB.
 
 ## What's proved
@@ -102,7 +104,7 @@ The proofs begin with the listing's lines and the commands as they were read, an
 **Pictures,** in a listing that's accepted:
 - Each listed file is in exactly one picture, or is a stray that keeps its name.
 - Two files with times are one picture just when they have the same camera and stem, and are stamped within 2 seconds. Counting only files that have times, one with no time is tied more closely to its picture than to any other, by the order in NOTES.md, and a stray is tied to none. src/belonging.stet has the exact rules.
-- Each camera's pictures are in the order of their stamps, then their frame numbers, and then their lines.
+- Each camera's pictures are in the order of their stamps, then their frame numbers, then the numbers added after those, and then their lines.
 
 **Clues and clocks**
 - A clue is only called a contradiction if it can't be true along with the cameras' stamps and the earlier clues that are picked out to be shown.
@@ -122,7 +124,7 @@ Both checks are proved to let nothing wrong through. That they pass when they sh
 - No rename's target is a listed file, or another rename's target. NAME checks this, and if it fails, refuses with `ERR taken` and keeps the session. It's proved that CONFIRM only gives a list that passed. The server can't know about files that weren't listed.
 
 ## What's only tested
-- Reading a line, and what the proofs take from it: where the path begins, where a stem ends, a file's kind, its frame number, and which names differ only in case or encoding.
+- Reading a line, and what the proofs take from it: where the path begins, where a stem ends, a file's kind, its frame number and any number added after it, and which names differ only in case or encoding.
 - Reading a command, including that AFTER is BEFORE the other way around, and finding the picture that a clue names.
 - That a sidecar stays with the file that it extends, when that file has no time or an unknown extension.
 - That stamps and frame numbers give the order in which a camera really shot, and the note when they don't.

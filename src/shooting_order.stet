@@ -7,16 +7,29 @@ import ./listing { Picture }
 const counter_size = 10_000
 const near_rollover = 1000
 
+// An import or an editor may add a shorter number after the camera's, as in IMG_0042-2.
+const min_frame_digits = 3
+
 // The pictures with one camera and stamp, and the same digits before their counters.
 data Burst { camera: Int, stamp: Int, leading_digits: Int }
 
-// The clock decides. In a burst that shares one stamp the frame numbers do, and then the listing.
+// What a stem has on each side of its frame number. For IMG_0042-2, that's "IMG_" and "-2".
+data Series { before: List<u8>, after: List<u8> }
+
+// The clock decides. In a burst that shares one stamp the frame numbers do, then any numbers that
+// were added after them, and then the listing.
 pub fn sorted(pictures: [Picture]) -> List<Picture> {
   claim is_permutation(result, pictures) and is_in_order(result)
 
   rolling_over = bursts_rolling_over(pictures)
   ordered = pictures.sorted_by(
-    picture => (picture.camera, picture.stamp, rank(picture, rolling_over), picture.line)
+    picture => (
+      picture.camera,
+      picture.stamp,
+      rank(picture, rolling_over),
+      added_number(picture) else -1,
+      picture.line,
+    )
   )
 
   prove every burst: Burst { is_rolling_over(burst, ordered) == rolling_over.has(burst) }
@@ -38,12 +51,17 @@ spec fn may_precede(a: Picture, b: Picture, pictures: [Picture]) -> Bool {
   if a.camera != b.camera { return a.camera < b.camera }
   if a.stamp != b.stamp { return a.stamp < b.stamp }
 
-  match (frame_count(a, pictures), frame_count(b, pictures)) {
-    (some(x), some(y)) if x != y => x < y
-    (none, some(_)) => true
-    (some(_), none) => false
-    else => a.line <= b.line
-  }
+  (x, y) = (frame_count(a, pictures), frame_count(b, pictures))
+  if x != y { return is_lower(x, y) }
+  if added_number(a) != added_number(b) { return is_lower(added_number(a), added_number(b)) }
+  a.line <= b.line
+}
+
+// Having no number is lower than having any.
+spec fn is_lower(a: Int?, b: Int?) -> Bool {
+  y = b else return false
+  x = a else return true
+  x < y
 }
 
 // The frame number, as if the counter had gone on past 9999.
@@ -82,11 +100,12 @@ fn bursts_rolling_over(pictures: [Picture]) -> Set<Burst> {
 // what a clock that was set back leaves behind. The pictures are one camera's.
 pub fn find_step_back(ordered: [Picture]) -> Remark? {
   // Each is compared with the last of its own series, since a video or an edit may come between.
-  var last_in_series = Map<List<u8>, Size>(), last_rollover = 0
+  var last_in_series = Map<Series, Size>(), last_rollover = 0
   for at, later in ordered {
     to = frame(later) else continue
-    previous = last_in_series.get(series(later)) else at
-    last_in_series[copy series(later)] = at
+    series = Series.of(later)
+    previous = last_in_series.get(series) else at
+    last_in_series[series] = at
 
     earlier = ordered[previous]
     from = frame(earlier) else panic("only pictures with frame numbers are kept")
@@ -130,17 +149,49 @@ fn is_before_rollover(number: Int) -> Bool { number % counter_size >= counter_si
 
 fn is_after_rollover(number: Int) -> Bool { number % counter_size < near_rollover }
 
-// The stem IMG_0042 is frame 42 of the series IMG_.
-fn series(picture: Picture) -> [u8] {
+fn Series.of(picture: Picture) -> Series {
   stem = picture.files[0].stem.bytes
-  stem[..digits_start(stem)]
+  end = frame_end(stem)
+  Series { before: stem[..digits_start(stem[..end])], after: stem[end..] }
 }
 
 fn frame(picture: Picture) -> Int? {
   claim if result is some(number) { number >= 0 }
 
   stem = picture.files[0].stem.bytes
-  stem[digits_start(stem)..].to_int()
+  final_number(stem[..frame_end(stem)])
+}
+
+// The last run of digits after the frame number, such as the 1 in "IMG_0042 (1)".
+fn added_number(picture: Picture) -> Int? {
+  claim if result is some(number) { number >= 0 }
+
+  if frame(picture) is none { return none }
+
+  stem = picture.files[0].stem.bytes
+  after = stem[frame_end(stem)..]
+  last_digit = try after.find_last_where(byte => byte.is_digit())
+  final_number(after[..last_digit + 1])
+}
+
+// A frame number is the last run of digits that's long enough, or else those that end the stem.
+fn frame_end(stem: [u8]) -> Size {
+  claim result <= stem.size
+
+  var digits = 0
+  for at, byte in reverse stem {
+    digits = if byte.is_digit() { digits + 1 } else { 0 }
+    if digits == min_frame_digits { return at + digits }
+  }
+
+  stem.size
+}
+
+// The number that ends the text, or none if there isn't one or it's too large.
+fn final_number(text: [u8]) -> Int? {
+  claim if result is some(number) { number >= 0 }
+
+  text[digits_start(text)..].to_int()
 }
 
 fn digits_start(stem: [u8]) -> Size {

@@ -187,3 +187,21 @@ test "a changed clock is noticed between stems that are alike on both sides of t
   unlike = each("IMG_0002", "IMG_0002-3", "IMG_0002_2", "DSC_0002-2")
   expect listing_of([later, "a 14:00:00 {unlike}.JPG"]).notes.is_empty()
 }
+
+test "a number that's too large counts as none, and so has no number added to it" {
+  huge = "9".repeat(20)
+  (first, other) = ("a 14:00:00 001_{huge}-2.JPG", "a 14:00:00 000_{huge}-1.JPG")
+  expect stems(["a 14:00:00 000.JPG", first, other]) == "001_{huge}-2 000_{huge}-1 000"
+}
+
+test "a longer number is taken for the frame number, even where that's wrong" {
+  expect stems(["a 14:00:00 2026-day-99.JPG", "a 14:00:00 2026-day-100.JPG"])
+    == "2026-day-100 2026-day-99"
+}
+
+test "with one frame number and one added number, a burst follows the listing" {
+  expect stems(["a 14:00:00 b007-2.JPG", "a 14:00:00 a007_02.JPG", "a 14:00:00 c007-0.JPG"])
+    == "c007-0 b007-2 a007_02"
+  expect stems(["a 14:00:00 007-0.JPG", "a 14:00:00 007-Edit.JPG", "a 14:00:00 007.JPG"])
+    == "007-Edit 007 007-0"
+}
