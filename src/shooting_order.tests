@@ -205,3 +205,9 @@ test "with one frame number and one added number, a burst follows the listing" {
   expect stems(["a 14:00:00 007-0.JPG", "a 14:00:00 007-Edit.JPG", "a 14:00:00 007.JPG"])
     == "007-Edit 007 007-0"
 }
+
+test "a frame that follows a rollover isn't taken for the one that's 10000 higher" {
+  burst = ["a 14:00:00 I_9999.CR2", "a 14:00:00 I_0001.CR2", "a 14:00:00 I_10001.CR2"]
+  expect stems(burst) == "I_9999 I_0001 I_10001"
+  expect stems(burst.reversed()) == "I_9999 I_0001 I_10001"
+}
