@@ -211,3 +211,16 @@ test "a frame that follows a rollover isn't taken for the one that's 10000 highe
   expect stems(burst) == "I_9999 I_0001 I_10001"
   expect stems(burst.reversed()) == "I_9999 I_0001 I_10001"
 }
+
+test "where frame numbers differ, the order of the listing changes nothing" (seed: u64) {
+  var rng = random.new(seed), numbers = Set<Int>()
+  for _ in 0..12 {
+    numbers.add(10_000 * rng.below(3) + [0, 1, 999, 1000, 9000, 9999][rng.below(6)])
+  }
+
+  var lines =
+    numbers.map(number => "a 14:00:00 I_{number.zero_pad(4)}{draw_additions(edit rng)[0]}.CR2")
+  first = stems(lines.map(line => line[..]))
+  rng.shuffle(edit lines)
+  expect stems(lines.map(line => line[..])) == first
+}
