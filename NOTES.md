@@ -29,7 +29,7 @@ None.
 - A camera's shooting order is that of its own clock, and then of its frame numbers. A camera whose clock was changed partway has to be listed as two cameras.
 - The frame number is the stem's last run of three or more digits, or if there's no such run, the digits that end it. A number that's too large for 64 bits, which means 2^63 or more, counts as none.
 - Pictures with the same stamp go by frame number, then by the last run of digits after it, as a number, and then by their main files' order in the listing. For both numbers, none goes first, and pictures with no frame number go by the listing alone. A clue can't overrule this order.
-- The counter is a frame number's last four digits. Among pictures with the same stamp, if one is from 9000 to 9999, those under 1000 with the same digits before them follow 9999.
+- The counter is a frame number's last four digits. Among pictures with the same stamp, if one is from 9000 to 9999, those under 1000 with the same digits before them follow 9999. They count as 10000 higher, so 0001 goes just before a real 10001.
 
 **Notes in the reply to a listing**
 - They're about changed clocks, stuck clocks, namesakes and files that keep their names, in that order. The first 20 are shown, and the rest are counted.

@@ -27,6 +27,7 @@ pub fn sorted(pictures: [Picture]) -> List<Picture> {
       picture.camera,
       picture.stamp,
       rank(picture, rolling_over),
+      frame(picture) else -1,  // After a rollover, 0001 has the rank of 10001.
       added_number(picture) else -1,
       picture.line,
     )
@@ -53,6 +54,7 @@ spec fn may_precede(a: Picture, b: Picture, pictures: [Picture]) -> Bool {
 
   (x, y) = (frame_count(a, pictures), frame_count(b, pictures))
   if x != y { return is_lower(x, y) }
+  if frame(a) != frame(b) { return is_lower(frame(a), frame(b)) }
   if added_number(a) != added_number(b) { return is_lower(added_number(a), added_number(b)) }
   a.line <= b.line
 }
