@@ -96,6 +96,8 @@ A listing's line is `CAMERA TIME PATH`, in any order of lines. The path is the r
 
 A camera's pictures with one stamp go by frame number, which is the stem's last run of three or more digits, or else the digits that end it. So IMG_0041-2 comes before IMG_0042, and that before IMG_0042-2. The rule can't always be right: with one stamp, 2026-day-100 comes before 2026-day-99. A clue can't overrule it, but listing them with different times does.
 
+A stuck clock leaves only the frame numbers, which can't show whether the counter rolled over: IMG_0001 to IMG_9500 with one stamp are named from IMG_1000, with IMG_0001 to IMG_0999 last. If more than 200 of a camera's pictures have one stamp, a `note` in the reply to the listing says that their order is a guess. With 200 or fewer, there's no such note.
+
 A session takes up to 50,000 files in 8 MiB, 32 cameras and 1,000 clues. At that size a request takes a second or so, though a contradiction that needs all 1,000 clues takes half a minute, and the server needs about 450 MB. With 10,000 files it needs about 30 MB.
 
 ## What's proved
@@ -127,7 +129,7 @@ Both checks are proved to let nothing wrong through. That they pass when they sh
 - Reading a line, and what the proofs take from it: where the path begins, where a stem ends, a file's kind, its frame number and any number added after it, and which names differ only in case or encoding.
 - Reading a command, including that AFTER is BEFORE the other way around, and finding the picture that a clue names.
 - That a sidecar stays with the file that it extends, when that file has no time or an unknown extension.
-- That stamps and frame numbers give the order in which a camera really shot, and the note when they don't.
+- That stamps and frame numbers give the order in which a camera really shot, and the notes about a changed or stuck clock.
 - Which listings and prefixes are refused, including a prefix that clashes with a folder. Drawn listings are compared with a slow model, and then renamed and restored.
 - That every contradiction is found, that none of the clues shown is spare, that a clock is shown against the first camera that it's tied to, that ranges are as narrow as they can be, and that no question would settle more pairs between its two cameras. These are compared with a slow model.
 - Which clue a bare answer gives, that names have her prefix, which pictures NAME's outline shows, the pauses, and that the names sort in the order of the sequence.

@@ -14,4 +14,9 @@ pub fn dated(line: Str) -> Text {
   if rest.starts_with("-") { line } else { "{camera} 2026-06-13T{rest}" }
 }
 
+// The lines for IMG_0001.JPG and those after it, as `start` and then a path.
+pub fn frames(start: Str, count: Size) -> List<Text> {
+  List.filled_by(count, i => "{start}IMG_{(i + 1).zero_pad(4)}.JPG")
+}
+
 pub fn listing_of(lines: [Str]) -> Listing { Listing(entries_of(lines), []) }

@@ -86,16 +86,22 @@ pub fn Listing.new(listed: [Entry], unreadable: [Remark]) -> Listing fails Refus
     listed.map(entry => entry.file),
     file => key(file.path()),
   )
-  steps_back = pictures
-    .chunks_by(picture => picture.camera)
-    .filter_map(roll => shooting_order.find_step_back(roll))
-  notes = steps_back.reversed() + unplaced.map(
+
+  var listing = Listing { cameras, pictures, strays, notes: notes_on(pictures, unplaced) }
+  listing.index_files()
+  listing
+}
+
+// Only the first notes are shown, so the kinds that can do the most harm come first.
+fn notes_on(pictures: [Picture], strays: [Entry]) -> List<Remark> {
+  rolls = pictures.chunks_by(picture => picture.camera)
+  steps_back = rolls.filter_map(roll => shooting_order.find_step_back(roll))
+  stuck_clocks = rolls.filter_map(roll => shooting_order.find_stuck_clock(roll))
+  kept_names = strays.map(
     stray => companions.remark(stray, "has no time and no picture, so it keeps its name")
   )
 
-  var listing = Listing { cameras, pictures, strays, notes }
-  listing.index_files()
-  listing
+  steps_back.reversed() + stuck_clocks + kept_names
 }
 
 fn Picture.of(group: Group, cameras: [Text]) -> Picture {

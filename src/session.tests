@@ -2,7 +2,7 @@ import random
 import shlex
 import ./crowded
 import ./entries { Entry }
-import ./helpers { entries_of, listing_of }
+import ./helpers { entries_of, frames, listing_of }
 
 // The z6 is an hour ahead, and the phone is ten minutes behind.
 fn wedding() -> Session {
@@ -181,6 +181,19 @@ test "names that would overwrite a file are refused, and the session keeps its c
   expect session.say("CLUES").ends_with("OK 1 clue\n")
   _ = session.say("NAME v")
   expect session.say("CONFIRM").ends_with("OK 2 files to rename\n")
+}
+
+test "a stuck clock gets a note on the picture that's named first, and its order is left alone" {
+  var session = Session(listing_of(frames("a 14:00:00 ", 9500).map(line => line[..])))
+  expect session.introduce().lines().filter(line => line.starts_with("note ")) == [
+    "note line 1000: IMG_1000.JPG is the first of 9,500 pictures with the same time;"
+      + " the clock may be stuck, so their order is a guess",
+  ]
+
+  _ = session.say("NAME w")
+  named = session.lines("PREVIEW", "name")
+  expect named[0] == "name w-01-0001 2026-06-13T14:00:00 IMG_1000.JPG"
+  expect named[8501] == "name w-01-8502 2026-06-13T14:00:00 IMG_0001.JPG"
 }
 
 // Returns the words after the keyword, as a shell would read them, of each line that has it.

@@ -10,6 +10,9 @@ const near_rollover = 1000
 // An import or an editor may add a shorter number after the camera's, as in IMG_0042-2.
 const min_frame_digits = 3
 
+// If more pictures than this have one stamp, the clock may have been stuck.
+const max_burst_size = 200
+
 // The pictures with one camera and stamp, and the same digits before their counters.
 data Burst { camera: Int, stamp: Int, leading_digits: Int }
 
@@ -131,6 +134,18 @@ pub fn find_step_back(ordered: [Picture]) -> Remark? {
 fn is_step_back(from: Int, to: Int, has_rolled_over: Bool) -> Bool {
   is_leap = max(from, to) < counter_size and (to - from).abs() > counter_size / 2
   if to < from { not (is_leap and has_rolled_over) } else { is_leap }
+}
+
+// Finds the earliest stamp that too many pictures share. The pictures are one camera's.
+pub fn find_stuck_clock(ordered: [Picture]) -> Remark? {
+  bursts = ordered.chunks_by(picture => picture.stamp)
+  stuck = try bursts.first_where(burst => burst.size > max_burst_size)
+  Remark.on(
+    stuck[0].line,
+    stuck[0].files[0],
+    "is the first of {stuck.size.with_commas()} pictures with the same time;"
+      + " the clock may be stuck, so their order is a guess",
+  )
 }
 
 fn Burst.of(picture: Picture, number: Int) -> Burst {

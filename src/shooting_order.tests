@@ -1,5 +1,5 @@
 import random
-import ./helpers { listing_of }
+import ./helpers { frames, listing_of }
 
 fn in_order(lines: [Str]) -> List<Picture> { listing_of(lines).pictures }
 
@@ -223,4 +223,29 @@ test "where frame numbers differ, the order of the listing changes nothing" (see
   first = stems(lines.map(line => line[..]))
   rng.shuffle(edit lines)
   expect stems(lines.map(line => line[..])) == first
+}
+
+fn notes(lines: [Text]) -> List<Remark> { listing_of(lines.map(line => line[..])).notes }
+
+test "a clock may be stuck if more than 200 pictures have one stamp" {
+  expect notes(frames("a 14:00:00 ", 200)).is_empty()
+
+  [note] = notes(frames("a 14:00:00 ", 201)) else panic("expected one note")
+  expect note.line == 1 and note.text.contains(" 201 pictures ")
+}
+
+test "only one camera's pictures with exactly one stamp count toward a stuck clock" {
+  extra = each("b 14:00:00 IMG_0201.JPG", "a 14:00:00.001 IMG_0201.JPG", "a 14:00:00 IMG_0200.CR3")
+  expect notes(frames("a 14:00:00 ", 200) + ["{extra}"]).is_empty()
+}
+
+test "each camera gets one note, about the earliest stamp at which it was stuck" {
+  lines = frames("a 14:00:02 late_", 300)
+    + frames("b 14:00:01 b_", 202)
+    + frames("a 14:00:01 early_", 201).reversed()
+    + frames("a 14:00:00 few_", 200)
+  expect notes(lines).map(note => (note.line, note.text.cut_text(" pictures").0)) == [
+    (703, "early_IMG_0001.JPG is the first of 201"),
+    (301, "b_IMG_0001.JPG is the first of 202"),
+  ]
 }
