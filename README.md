@@ -92,7 +92,7 @@ A request is a line of UTF-8, with words quoted as in a shell. Each line of a re
 
 A picture is named by the path of any of its files, or by a file name or stem that only it has.
 
-A listing's line is `CAMERA TIME PATH`, in any order of lines. The path is the rest of the line, unquoted. The time is what the camera's clock showed, as in `2026-06-13T14:03:22.25`, with no zone. If the fields are separated by tabs, the camera may have spaces and the time may be Exif's `2026:06:13 14:03:22`. Write `-` for a time or a camera that a companion doesn't have. NOTES.md says how companions are matched.
+A listing's line is `CAMERA TIME PATH`, in any order of lines. The path is the rest of the line, unquoted. The time is what the camera's clock showed, as in `2026-06-13T14:03:22.25`, with no zone. If the fields are separated by tabs, the camera may have spaces and the time may be Exif's `2026:06:13 14:03:22`. Write `-` for a time or a camera that a companion doesn't have. NOTES.md says how companions are matched. Namesakes from one camera that are stamped over 2 seconds apart are different pictures, and if they're at most 60 seconds apart, the reply has a `note`.
 
 A camera's pictures with one stamp go by frame number, which is the stem's last run of three or more digits, or else the digits that end it. So IMG_0041-2 comes before IMG_0042, and that before IMG_0042-2. The rule can't always be right: with one stamp, 2026-day-100 comes before 2026-day-99. A clue can't overrule it, but listing them with different times does.
 
@@ -130,6 +130,7 @@ Both checks are proved to let nothing wrong through. That they pass when they sh
 - Reading a command, including that AFTER is BEFORE the other way around, and finding the picture that a clue names.
 - That a sidecar stays with the file that it extends, when that file has no time or an unknown extension.
 - That stamps and frame numbers give the order in which a camera really shot, and the notes about a changed or stuck clock.
+- The notes about namesakes, which are compared with a slow model, and the order of the notes.
 - Which listings and prefixes are refused, including a prefix that clashes with a folder. Drawn listings are compared with a slow model, and then renamed and restored.
 - That every contradiction is found, that none of the clues shown is spare, that a clock is shown against the first camera that it's tied to, that ranges are as narrow as they can be, and that no question would settle more pairs between its two cameras. These are compared with a slow model.
 - Which clue a bare answer gives, that names have her prefix, which pictures NAME's outline shows, the pauses, and that the names sort in the order of the sequence.

@@ -6,6 +6,7 @@ import ./belonging { is_one_picture, is_stray, times_in }
 import ./companions { Group, Grouping }
 import ./entries { Entry, Remark }
 import ./files { File, key }
+import ./namesakes
 import ./refusal { Refusal }
 import ./shooting_order
 import ./stamps { Stamp }
@@ -101,7 +102,7 @@ fn notes_on(pictures: [Picture], strays: [Entry]) -> List<Remark> {
     stray => companions.remark(stray, "has no time and no picture, so it keeps its name")
   )
 
-  steps_back.reversed() + stuck_clocks + kept_names
+  steps_back.reversed() + stuck_clocks + namesakes.find_close(pictures) + kept_names
 }
 
 fn Picture.of(group: Group, cameras: [Text]) -> Picture {
