@@ -164,6 +164,16 @@ def largest_listing():
     assert len(timed(session, "CONFIRM")) == 100_001
 
 
+def most_notes():
+    """Has the most files and bytes, with a long note for each picture but its camera's first."""
+    quotes = "'" * 132
+    lines = [f"c{i % 32:02} {stamp(i // 32 * 3)} {quotes}{i:05}/a.JPG" for i in range(50_000)]
+    session = Session()
+    assert picked("note", timed(session, listing(lines)))[20:] == [f"and {50_000 - 32 - 20} more"]
+    timed(session, "NAME w")
+    assert len(timed(session, "CONFIRM")) == 100_001
+
+
 def most_clues():
     """Has the most clues, in one chain, which gives the longest paths."""
     session = Session()
@@ -185,6 +195,7 @@ def main():
             clients = [pool.submit(f) for f in sessions]
         for client in clients:
             client.result()
+        most_notes()  # This runs alone, since it needs as much memory as the largest listing.
         server.terminate()
         assert server.wait(20) == 0
     finally:
