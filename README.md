@@ -92,7 +92,7 @@ A request is a line of UTF-8, with words quoted as in a shell. Each line of a re
 
 A picture is named by the path of any of its files, or by a file name or stem that only it has.
 
-A listing's line is `CAMERA TIME PATH`, in any order of lines. The path is the rest of the line, unquoted. The time is what the camera's clock showed, as in `2026-06-13T14:03:22.25`, with no zone. If the fields are separated by tabs, the camera may have spaces and the time may be Exif's `2026:06:13 14:03:22`. Write `-` for a time or a camera that a companion doesn't have. NOTES.md says how companions are matched. Namesakes from one camera that are stamped over 2 seconds apart are different pictures, and if they're at most 60 seconds apart, the reply has a `note`.
+A listing's line is `CAMERA TIME PATH`, in any order of lines. The path is the rest of the line, unquoted. The time is what the camera's clock showed, as in `2026-06-13T14:03:22.25`, with no zone. If the fields are separated by tabs, the camera may have spaces and the time may be Exif's `2026:06:13 14:03:22`. Write `-` for a time or a camera that a companion doesn't have. NOTES.md says how companions are matched. Namesakes from one camera in different folders are different pictures if they're stamped over 2 seconds apart. Up to 60 seconds apart, the reply has a `note` that they may be one.
 
 A camera's pictures with one stamp go by frame number, which is the stem's last run of three or more digits, or else the digits that end it. So IMG_0041-2 comes before IMG_0042, and that before IMG_0042-2. The rule can't always be right: with one stamp, 2026-day-100 comes before 2026-day-99. A clue can't overrule it, but listing them with different times does.
 
@@ -106,7 +106,7 @@ The proofs begin with the listing's lines and the commands as they were read, an
 **Pictures,** in a listing that's accepted:
 - Each listed file is in exactly one picture, or is a stray that keeps its name.
 - Two files with times are one picture just when they have the same camera and stem, and are stamped within 2 seconds. Counting only files that have times, one with no time is tied more closely to its picture than to any other, by the order in NOTES.md, and a stray is tied to none. src/belonging.stet has the exact rules.
-- Each camera's pictures are in the order of their stamps, then their frame numbers, then the numbers added after those, and then their lines.
+- Each camera's pictures are in the order of their stamps, then their frame numbers (allowing for a rollover), then the numbers added after those, and then their lines.
 
 **Clues and clocks**
 - A clue is only called a contradiction if it can't be true along with the cameras' stamps and the earlier clues that are picked out to be shown.
