@@ -12,6 +12,9 @@ None.
 6. The rename list never overwrites one of my listed files, and the reverse list puts every name back.
 7. Pictures with one camera and stamp are named in the order of their frame numbers, allowing for a rollover, whatever order I list them in.
 8. A note never changes a name, and never gets a listing refused.
+9. A picture is among another's matches just when it could show the same moment. So if my clues are true, the one that I'm looking for is never left out.
+10. Once I answer a search with one of its matches, no pair from those two cameras is in doubt.
+11. Two cameras that a NEAR clue joins get no question about order.
 
 ## Other rules
 **Pictures**
@@ -40,12 +43,21 @@ None.
 **Clocks and questions**
 - Clocks don't drift: each is wrong by one fixed amount all day.
 - A picture was taken at some point in the second that begins at its stamp.
-- A file that keeps its name can't be used in a clue.
+- A file that keeps its name can't be used in a clue, or in FIND.
 - The first camera that has a time in the listing is the reference, and corrected times are on its clock. A clock that no clue ties to it is shown against the first earlier camera that it's tied to.
 - Names fix one clock at a time, the best known first, in the middle of the range that those before it have left. If the range has an open end, they use the error nearest to none.
 - A pair is in doubt if the two clocks' range leaves room for either order by more than 2 seconds. The best question is the one whose worse answer settles the most such pairs between its two cameras.
 - A forgotten clue's number isn't used again.
 - A contradiction that needs all 1,000 clues may take as long as README.md says.
+
+**NEAR and searches**
+- A NEAR clue counts as a SAME clue of its length does, except in which questions are asked. It joins only its own two pictures' cameras, and only until it's forgotten.
+- Two cameras that NEAR joins have at most one search. It's about a picture from the earlier-listed camera that isn't skipped, and is in a pair in doubt with any of the other camera's pictures, skipped or not.
+- Of those, it's the one with the most of its own camera's pictures stamped within 2 seconds of it, skipped or not, and on a tie the first in shooting order.
+- Searches come after all questions about order, by their first camera and then their second.
+- A picture that's skipped in either kind of question is left out of both kinds, even after FORGET. It can still be a match.
+- `SAME B` answers a search with any picture, even one that isn't a match or is from another camera. If the first question isn't a search, it's refused with `ERR state`, whatever B is.
+- One word after NEAR is always a length, and two words after SAME are always pictures.
 
 **Names**
 - A base name is PREFIX-PART-NUMBER. The number runs on through the parts, and both grow wider if they have to.
