@@ -80,9 +80,10 @@ A request is a line of UTF-8, with words quoted as in a shell. Each line of a re
 |-|-|
 | `LISTING`, lines, `END` | Sends the files, once in a session. The reply comes after `END` |
 | `SAME A B [WITHIN]` | A and B show the same moment, within 1s or as given, up to 24h |
+| `NEAR A B [WITHIN]` | A and B are too close to call, but within 2m or as given, up to 24h |
 | `BEFORE A B`, `AFTER A B` | A was taken before B, or after it |
 | `ASK` | Shows up to three questions, best first |
-| `SAME`, `BEFORE`, `AFTER`, `SKIP` | Answers the first question. Skipped pictures aren't asked about again |
+| `SAME`, `NEAR [WITHIN]`, `BEFORE`, `AFTER`, `SKIP` | Answers the first question. Skipped pictures aren't asked about again |
 | `CLUES`, `FORGET NUMBER` | Shows the clues as commands that could be sent again, or takes one back |
 | `CLOCKS` | Shows each clock's possible error. `+` means ahead |
 | `NAME PREFIX [PAUSE]` | Enters naming mode, and outlines the parts. A pause of 20m, or as given, starts a part |
@@ -122,7 +123,7 @@ The proofs begin with the listing's lines and the commands as they were read, an
 
 ## What's checked on every call
 Both checks are proved to let nothing wrong through. That they pass when they should is only tested.
-- The accepted clues can all be true at once. The timeline that orders the names is checked against every stamp and clue, including SAME, after each change. If that failed, the connection would end with no reply.
+- The accepted clues can all be true at once. The timeline that orders the names is checked against every stamp and clue, including SAME and NEAR, after each change. If that failed, the connection would end with no reply.
 - No rename's target is a listed file, or another rename's target. NAME checks this, and if it fails, refuses with `ERR taken` and keeps the session. It's proved that CONFIRM only gives a list that passed. The server can't know about files that weren't listed.
 
 ## What's only tested

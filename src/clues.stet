@@ -8,8 +8,10 @@ import ./stamps { second }
 
 pub type Tolerance = Int where 0 <= it <= 24 * 3600 * second
 pub const usual_tolerance = second
+pub const usual_nearness = 120 * second
 
-pub type Relation = same(Tolerance) | before
+// `near` limits the moments just as `same` does. It also says that she can't judge their order.
+pub type Relation = same(Tolerance) | near(Tolerance) | before
 
 // Says how the picture `first` relates to the picture `other`.
 pub data Clue { number: Int, first: Size, relation: Relation, other: Size }
@@ -47,7 +49,7 @@ pub spec fn is_true(listed: Listing, clue: Clue, moments: [Int]) -> Bool {
   first = moments.get(listed.cameras.size + clue.first) else return false
   other = moments.get(listed.cameras.size + clue.other) else return false
   match clue.relation {
-    :same(tolerance) => first - other <= tolerance and other - first <= tolerance
+    :same(tolerance) | :near(tolerance) => first - other <= tolerance and other - first <= tolerance
     :before => first < other
   }
 }
@@ -153,7 +155,7 @@ fn clue_limits(listed: Listing, clues: [Clue]) -> List<Limit> {
   for clue in clues {
     (first, other) = (moment_of(listed, clue.first), moment_of(listed, clue.other))
     match clue.relation {
-      :same(tolerance) => {
+      :same(tolerance) | :near(tolerance) => {
         known.push(Limit { from: first, to: other, most: tolerance })
         known.push(Limit { from: other, to: first, most: tolerance })
       }

@@ -1,7 +1,7 @@
 // Parses a line into a command. Its words are split and quoted as in a shell.
 import shlex
 import time
-import ./clues { Relation, Tolerance, usual_tolerance }
+import ./clues { Relation, Tolerance, usual_nearness, usual_tolerance }
 import ./naming { Pause, Prefix }
 import ./refusal { Refusal }
 import ./stamps { second }
@@ -23,11 +23,12 @@ pub type Request =
   | confirm
 
 // A reply to the first question that the server asked.
-pub type Answer = same | before | after | skip
+pub type Answer = same | near(Tolerance) | before | after | skip
 
 table Verb | arguments: Str   | purpose: Str {
   listing  | ""               | "then a line of CAMERA TIME PATH for each file, and END"
   same     | "[A B [WITHIN]]" | "A and B show the same moment, within 1s or as given"
+  near     | "[A B] [WITHIN]" | "A and B are too close to call, within 2m or as given"
   before   | "[A B]"          | "A was taken before B"
   after    | "[A B]"          | "A was taken after B"
   ask      | ""               | "show the best questions"
@@ -71,10 +72,14 @@ fn parse_arguments(verb: Verb, arguments: [Text]) -> Command? {
 fn parse_request(verb: Verb, arguments: [Text]) -> Request? {
   match (verb, arguments) {
     (:same, [a, b]) => :clue(a, :same(usual_tolerance), b)
-    (:same, [a, b, within]) => :clue(a, :same(try Tolerance.of(try parse_length(within))), b)
+    (:same, [a, b, within]) => :clue(a, :same(try parse_tolerance(within)), b)
+    (:near, [a, b]) => :clue(a, :near(usual_nearness), b)
+    (:near, [a, b, within]) => :clue(a, :near(try parse_tolerance(within)), b)
     (:before, [a, b]) => :clue(a, :before, b)
     (:after, [a, b]) => :clue(b, :before, a)
     (:same, []) => :answer(:same)
+    (:near, []) => :answer(:near(usual_nearness))
+    (:near, [within]) => :answer(:near(try parse_tolerance(within)))
     (:before, []) => :answer(:before)
     (:after, []) => :answer(:after)
     (:skip, []) => :answer(:skip)
@@ -94,6 +99,8 @@ fn parse_request(verb: Verb, arguments: [Text]) -> Request? {
 fn parse_prefix(text: Str) -> Prefix {
   Prefix.of(text) else fail Refusal { code: :usage, message: naming.prefix_rule }
 }
+
+fn parse_tolerance(text: Str) -> Tolerance? { Tolerance.of(try parse_length(text)) }
 
 // Reads a length of time such as 5s or 1h30m.
 fn parse_length(text: Str) -> Int? { (try time.parse_duration(text)).micros() }

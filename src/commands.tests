@@ -4,6 +4,16 @@ test "a clue's pictures may be quoted, and AFTER is BEFORE the other way around"
   expect parse("AFTER a b") == parse("BEFORE b a")
 }
 
+test "NEAR takes two pictures or none, and then a length of up to a day" {
+  expect parse("NEAR a b") == :on_listing(:clue("a", :near(120 * second), "b"))
+  expect parse("near a 5s 24h") == :on_listing(:clue("a", :near(86_400 * second), "5s"))
+  expect parse("NEAR") == :on_listing(:answer(:near(120 * second)))
+  expect parse("NEAR 0s") == :on_listing(:answer(:near(0)))
+
+  wrong = each("NEAR a", "NEAR 25h", "NEAR -1s", "NEAR a b 25h", "NEAR a b c", "NEAR a b 1s 1s")
+  expect parse(wrong) fails Refusal { code: :usage, .. }
+}
+
 test "wrong arguments are told apart from an unknown command" {
   wrong =
     each("SAME a", "SAME a b -1s", "SAME a b 25h", "SAME a b 5", "FORGET x", "CLUES a", "SAME 'a")

@@ -1,6 +1,6 @@
 // A slow, plain account of what clues imply, and small weddings to try it on. It gives every
 // picture a moment, and shares no logic with the code that it checks.
-import ./clues { Clue }
+import ./clues { Clue, Relation }
 import ./evidence { Evidence }
 import ./helpers { listing_of }
 import ./listing { Listing }
@@ -11,7 +11,7 @@ type Choice = Int where 0 <= it <= 7
 type Seconds = Int where 0 <= it <= 2
 
 pub data Shot { camera: Camera, at: HalfSeconds }
-pub data Hint { first: Choice, other: Choice, same_within: Seconds? }
+pub data Hint { first: Choice, other: Choice, within: Seconds?, is_near: Bool }
 
 pub fn listing_from(shots: [Shot; 8]) -> Listing {
   lines = List.filled_by(8, i => {
@@ -23,12 +23,13 @@ pub fn listing_from(shots: [Shot; 8]) -> Listing {
 }
 
 pub fn clue_from(number: Int, hint: Hint) -> Clue {
-  Clue {
-    number,
-    first: hint.first,
-    relation: if hint.same_within is some(seconds) { :same(seconds * 1_000_000) } else { :before },
-    other: hint.other,
+  relation: Relation = match hint.within {
+    some(seconds) if hint.is_near => :near(seconds * 1_000_000)
+    some(seconds) => :same(seconds * 1_000_000)
+    none => :before
   }
+
+  Clue { number, first: hint.first, relation, other: hint.other }
 }
 
 // `result[a][b]` is the most that moment b can be after moment a. The cameras' zeros come first.
@@ -46,7 +47,7 @@ pub fn most_after(listed: Listing, given: [Clue]) -> List<List<Int?>> {
   }
 
   for clue in given {
-    if clue.relation is :same(tolerance) {
+    if clue.relation is :same(tolerance) | :near(tolerance) {
       tighten(edit most, base + clue.first, base + clue.other, tolerance)
       tighten(edit most, base + clue.other, base + clue.first, tolerance)
     } else {

@@ -43,6 +43,7 @@ pub fn clue(listed: Listing, given: Clue) -> Text {
     :before => "BEFORE {pair}"
     :same(tolerance) if tolerance == usual_tolerance => "SAME {pair}"
     :same(tolerance) => "SAME {pair} {format_length(tolerance)}"
+    :near(tolerance) => "NEAR {pair} {format_length(tolerance)}"
   }
 
   "clue {given.number} {command}"

@@ -66,7 +66,7 @@ pub fn Session.run(edit self, request: Request) -> Text fails Refusal {
         and clue.first == @listing().find(first)
         and clue.relation == relation
         and clue.other == @listing().find(other)
-      :answer(:same | :before | :after) =>
+      :answer(:same | :near(_) | :before | :after) =>
         @evidence.clues.last() is some(clue) and @evidence.clues == had + [clue]
       else => @evidence.clues == had
     }
@@ -140,6 +140,7 @@ fn Session.answer(edit self, answer: Answer) -> Text fails Refusal {
     else fail Refusal { code: :state, message: "there's no question to answer" }
   match answer {
     :same => @add_clue(asked.first, :same(usual_tolerance), asked.other)
+    :near(tolerance) => @add_clue(asked.first, :near(tolerance), asked.other)
     :before => @add_clue(asked.first, :before, asked.other)
     :after => @add_clue(asked.other, :before, asked.first)
     :skip => {

@@ -18,7 +18,8 @@ fn wedding() -> Session {
 }
 
 fn Session.say(edit self, line: Str) -> Text {
-  :on_listing(request) = commands.parse(line) else panic("it isn't a request")
+  command = commands.parse(line) catch refusal { return refusal.reply() }
+  :on_listing(request) = command else panic("it isn't a request")
   @run(request) catch refusal { refusal.reply() }
 }
 
@@ -76,6 +77,8 @@ test "the server asks its best question, and a bare word answers it" {
 
   (answer, clue) = each(
     ("same", "SAME r2.CR3 z2.NEF"),
+    ("near", "NEAR r2.CR3 z2.NEF 2m0s"),
+    ("near 1s", "NEAR r2.CR3 z2.NEF 1s"),
     ("before", "BEFORE r2.CR3 z2.NEF"),
     ("after", "BEFORE z2.NEF r2.CR3"),
   )
@@ -89,7 +92,7 @@ test "skipped pictures aren't asked about again, and their doubt remains" {
   expect not next.contains("r2") and not next.contains("z2")
 
   for _ in 0..2 { _ = session.say("SKIP") }
-  expect session.say("SKIP") == "ERR state there's no question to answer\n"
+  expect session.say(each("SKIP", "NEAR", "NEAR 5s")) == "ERR state there's no question to answer\n"
   expect session.lines("ASK", "doubt") == ["doubt 11 pairs of pictures could be in either order"]
 }
 
@@ -247,7 +250,7 @@ fn draw_request(edit rng: random.Rng) -> Text {
   pair = "{labels[rng.below(6)]} {labels[rng.below(6)]}"
   match rng.below(10) {
     0 | 1 => "BEFORE {pair}"
-    2 => "SAME {pair}"
+    2 => ["SAME {pair}", "NEAR {pair} 3m0s"][rng.below(2)]
     3 => "FORGET {rng.below(6)}"
     4 | 5 => "NAME {["v", "w"][rng.below(2)]} {["1m", "1h"][rng.below(2)]}"
     6 => ["SKIP", "ASK", "CLOCKS", "PREVIEW 1", "PREVIEW 9"][rng.below(5)]
@@ -262,7 +265,7 @@ test "a whole dialogue agrees with a plain record of its clues and its last prev
     request = draw_request(edit rng)
     reply = session.say(request)
     (verb, rest) = request.cut(' ')
-    if verb is "BEFORE" | "SAME" and reply.ends_with("OK clue {next_number} accepted\n") {
+    if verb is "BEFORE" | "SAME" | "NEAR" and reply.ends_with("OK clue {next_number} accepted\n") {
       given.push("clue {next_number} {request}")
       next_number += 1
       previewed = none
@@ -396,4 +399,53 @@ test "no crowded listing that's accepted parts a sidecar from its file" (seed: u
       }
     }
   }
+}
+
+test "NEAR does to clocks, doubt, contradictions and names what SAME does" (seed: u64) {
+  var rng = random.new(seed), with_near = wedding(), with_same = wedding()
+  for _ in 0..30 {
+    request = draw_request(edit rng)
+    reply = with_near.say(request).replace("NEAR", "SAME")
+    expected = with_same.say(request.replace("NEAR", "SAME"))
+    if request is not "SKIP" {
+      expect without_questions(reply) == without_questions(expected)
+    }
+  }
+}
+
+fn without_questions(reply: Str) -> Text {
+  reply.lines().filter(line => not line.starts_with("ask ")).join("\n")
+}
+
+// Camera b is about an hour ahead, and both shot a burst ten minutes in.
+const close_calls: List<Str> = [
+  "a 14:00:00 A1.JPG",
+  "a 14:10:00 A2.JPG",
+  "a 14:10:00 A3.JPG",
+  "a 14:10:01 A4.JPG",
+  "a 14:10:08 A5.JPG",
+  "a 14:20:00 A6.JPG",
+  "a 14:20:01 A7.JPG",
+  "a 14:40:00 A8.JPG",
+  "b 15:00:20 B1.JPG",
+  "b 15:09:30 B2.JPG",
+  "b 15:10:30 B3.JPG",
+  "b 15:11:23 B4.JPG",
+  "b 15:11:24 B5.JPG",
+  "b 15:20:30 B6.JPG",
+  "b 15:50:00 B7.JPG",
+]
+
+test "a wide SAME and a NEAR within one camera leave the question, and NEAR is refused as SAME is" {
+  var session = Session(listing_of(close_calls))
+  expect session.say("SAME A1 B1 1m").contains("\nask A7.JPG B6.JPG ")
+
+  reply = session.say("NEAR A2 A3")
+  expect reply.contains("\nask A7.JPG B6.JPG ") and reply.ends_with("OK clue 2 accepted\n")
+
+  refused = session.say("NEAR A1 B6")
+  expect refused.starts_with("clue 1 SAME A1.JPG B1.JPG 1m0s\nbecause ")
+  expect refused.ends_with("ERR conflict that contradicts clue 1\n")
+  expect session.say("NEAR A1 A1") == "ERR picture those are the same picture\n"
+  expect session.say("NEAR A1 B1 25h") == "ERR usage expected NEAR [A B] [WITHIN]\n"
 }

@@ -100,7 +100,7 @@ fn fits_clue(listed: Listing, clue: Clue, moments: [Int]) -> Bool {
 
   gap = moments[moment_of(listed, clue.other)] - moments[moment_of(listed, clue.first)]
   match clue.relation {
-    :same(tolerance) => -tolerance <= gap <= tolerance
+    :same(tolerance) | :near(tolerance) => -tolerance <= gap <= tolerance
     :before => gap > 0
   }
 }
