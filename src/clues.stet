@@ -105,20 +105,21 @@ fn conflict_with_all(listed: Listing, clues: [Clue], clue: Clue) -> Conflict? {
   none
 }
 
-// All that's known about the clocks and the pictures in the clues. The other pictures can always be
-// fitted in afterward, so leaving them out loses nothing and keeps the work small.
-pub fn limits_of(listed: Listing, clues: [Clue]) -> List<Limit> {
+// All that's known about the clocks, the pictures in the clues and those in `also`. The other
+// pictures can always be fitted in afterward, so leaving them out loses nothing and keeps the work
+// small.
+pub fn limits_of(listed: Listing, clues: [Clue], also: [Size] = []) -> List<Limit> {
   claim every moments: [Int] {
     if is_possible(listed, clues, moments) { obeys_all(moments, result) }
   }
 
-  camera_limits(listed, pictures_in(clues)) + clue_limits(listed, clues)
+  camera_limits(listed, pictures_in(clues, also)) + clue_limits(listed, clues)
 }
 
-fn pictures_in(clues: [Clue]) -> List<Size> {
+fn pictures_in(clues: [Clue], also: [Size] = []) -> List<Size> {
   claim every i in 1..result.size { result[i - 1] <= result[i] }
 
-  var pictures = clues.map(clue => clue.first) + clues.map(clue => clue.other)
+  var pictures = clues.map(clue => clue.first) + clues.map(clue => clue.other) + also
   pictures.sort()
   pictures.dedup()
   pictures

@@ -15,6 +15,7 @@ pub type Request =
   | clue(first: Text, relation: Relation, other: Text)
   | answer(Answer)
   | ask
+  | find(picture: Text)
   | forget(Int)
   | clues
   | clocks
@@ -33,6 +34,7 @@ table Verb | arguments: Str   | purpose: Str {
   after    | "[A B]"          | "A was taken after B"
   ask      | ""               | "show the best questions"
   skip     | ""               | "never ask about the first question's two pictures"
+  find     | "A"              | "show where each other camera could have A's moment"
   forget   | "NUMBER"         | "take a clue back"
   clues    | ""               | "show the clues so far"
   clocks   | ""               | "show how wrong each clock may be"
@@ -84,6 +86,7 @@ fn parse_request(verb: Verb, arguments: [Text]) -> Request? {
     (:after, []) => :answer(:after)
     (:skip, []) => :answer(:skip)
     (:ask, []) => :ask
+    (:find, [a]) => :find(a)
     (:forget, [number]) => :forget(try number.to_int())
     (:clues, []) => :clues
     (:clocks, []) => :clocks

@@ -14,6 +14,11 @@ test "NEAR takes two pictures or none, and then a length of up to a day" {
   expect parse(wrong) fails Refusal { code: :usage, .. }
 }
 
+test "FIND takes one picture" {
+  expect parse("find 'a b'") == :on_listing(:find("a b"))
+  expect parse(each("FIND", "FIND a b")) fails Refusal { code: :usage, .. }
+}
+
 test "wrong arguments are told apart from an unknown command" {
   wrong =
     each("SAME a", "SAME a b -1s", "SAME a b 25h", "SAME a b 5", "FORGET x", "CLUES a", "SAME 'a")

@@ -1,5 +1,6 @@
 // A slow, plain account of what clues imply, and small weddings to try it on. It gives every
 // picture a moment, and shares no logic with the code that it checks.
+import random
 import ./clues { Clue, Relation }
 import ./evidence { Evidence }
 import ./helpers { listing_of }
@@ -85,6 +86,24 @@ pub fn evidence_from(shots: [Shot; 8], hints: [Hint]) -> Evidence {
   for hint in hints {
     clue = clue_from(0, hint)
     _ = known.add(clue.first, clue.relation, clue.other) catch _ { continue }
+  }
+
+  known
+}
+
+// Draws 18 pictures from up to four cameras, stamped within `seconds`, and tries 8 clues on them.
+// Many stamps are equal, or just about whole seconds apart.
+pub fn draw_evidence(edit rng: random.Rng, seconds: Size) -> Evidence {
+  lines = List.filled_by(18, i => {
+    fraction = ["", "", ".001", ".5"][rng.below(4)]
+    "c{rng.below(4)} 10:00:{rng.below(seconds).zero_pad(2)}{fraction} I_{i}.CR2"
+  })
+
+  var known = Evidence(listing_of(lines.map(line => line[..])))
+  for _ in 0..8 {
+    within = rng.below(seconds) * 500_000
+    relations: List<Relation> = [:before, :same(within), :near(within)]
+    _ = known.add(rng.below(18), relations[rng.below(3)], rng.below(18)) catch _ { continue }
   }
 
   known

@@ -83,6 +83,20 @@ pub fn survey(listed: Listing, found: Survey, max_questions: Size) -> List<Text>
   })
 }
 
+// A line for each camera but the picture's own. `found` has its matches in each.
+pub fn searches(listed: Listing, picture: Size, found: [List<Size>]) -> List<Text> {
+  var lines = List.filled_by(found.size, camera => search(listed, picture, camera, found[camera]))
+  _ = lines.remove(listed.pictures[picture].camera)
+  lines
+}
+
+fn search(listed: Listing, picture: Size, camera: Size, found: [Size]) -> Text {
+  start =
+    "search {listed.label(picture)} in {listed.camera_label(camera)} among {pictures(found.size)}"
+  if found.is_empty() { return start }
+  "{start} from {listed.label(found[0])} to {listed.label(found[found.size - 1])}"
+}
+
 pub fn plan_totals(plan: Plan) -> Text {
   "{pictures(plan.slots.size)} in {plan.part_count().with_noun("part", "parts")}"
 }

@@ -5,6 +5,7 @@ import ./clues { Relation, usual_tolerance }
 import ./commands { Answer, Request }
 import ./evidence { Evidence }
 import ./listing { Listing }
+import ./matches
 import ./naming { Pause, Plan, Prefix, is_chronological }
 import ./questions { Survey }
 import ./refusal { Refusal }
@@ -106,6 +107,7 @@ pub fn Session.run(edit self, request: Request) -> Text fails Refusal {
       replies.survey(@listing(), @survey(), max_questions_shown),
       "give a clue, or use NAME",
     )
+    :find(name) => @find(@listing().find(name))
     :forget(number) => @forget(number)
     :clues => replies.ok(
       @evidence.clues.map(clue => replies.clue(@listing(), clue)),
@@ -148,6 +150,11 @@ fn Session.answer(edit self, answer: Answer) -> Text fails Refusal {
       replies.ok(@prompt(), "skipped")
     }
   }
+}
+
+fn Session.find(self, picture: Size) -> Text {
+  lines = replies.searches(@listing(), picture, matches.find(@evidence, picture))
+  replies.ok(lines, "no match is left out if the clues are true")
 }
 
 fn Session.forget(edit self, number: Int) -> Text fails Refusal {

@@ -253,7 +253,7 @@ fn draw_request(edit rng: random.Rng) -> Text {
     2 => ["SAME {pair}", "NEAR {pair} 3m0s"][rng.below(2)]
     3 => "FORGET {rng.below(6)}"
     4 | 5 => "NAME {["v", "w"][rng.below(2)]} {["1m", "1h"][rng.below(2)]}"
-    6 => ["SKIP", "ASK", "CLOCKS", "PREVIEW 1", "PREVIEW 9"][rng.below(5)]
+    6 => ["SKIP", "ASK", "CLOCKS", "PREVIEW 1", "PREVIEW 9", "FIND z1"][rng.below(6)]
     else => "CONFIRM"
   }
 }
@@ -448,4 +448,49 @@ test "a wide SAME and a NEAR within one camera leave the question, and NEAR is r
   expect refused.ends_with("ERR conflict that contradicts clue 1\n")
   expect session.say("NEAR A1 A1") == "ERR picture those are the same picture\n"
   expect session.say("NEAR A1 B1 25h") == "ERR usage expected NEAR [A B] [WITHIN]\n"
+}
+
+test "FIND shows a picture's matches, and changes nothing" {
+  var session = Session(listing_of(close_calls))
+  expect session.say("FIND A4") == """
+    search A4.JPG in b among 7 pictures from B1.JPG to B7.JPG
+    OK no match is left out if the clues are true
+
+    """
+
+  for line in ["NEAR A1 B1 1m", "NAME w"] { _ = session.say(line) }
+  for (name, line) in [
+    ("A4", "search A4.JPG in b among 3 pictures from B2.JPG to B4.JPG"),
+    ("A5", "search A5.JPG in b among 4 pictures from B2.JPG to B5.JPG"),
+    ("B5", "search B5.JPG in a among 1 picture from A5.JPG to A5.JPG"),
+    ("A8", "search A8.JPG in b among 0 pictures"),
+  ] {
+    expect session.lines("FIND {name}", "search") == [line]
+  }
+
+  expect session.say("FIND A9") == "ERR picture no picture is called A9\n"
+  expect session.say("CONFIRM").ends_with("OK 15 files to rename\n")
+}
+
+test "FIND names and shows pictures as a clue does, and has a line for each other camera" {
+  var session = Session(listing_of([
+    "z6 10:00:00 x/a.NEF",
+    "r5 10:00:00 my card/a.JPG",
+    "r5 10:00:00 my card/a.CR3",
+    "Zoë's 10:00:00 b.JPG",
+    "- - notes.txt",
+  ]))
+  expect session.lines("FIND a.jpg", "search") == [
+    "search 'my card/a.CR3' in z6 among 1 picture from x/a.NEF to x/a.NEF",
+    "search 'my card/a.CR3' in {shlex.quote("Zoë's")} among 1 picture from b.JPG to b.JPG",
+  ]
+
+  name = each("a", "notes.txt")
+  expect session.say("FIND {name}") == session.say("SAME {name} b")
+  expect session.say("FIND {name}").contains("ERR picture")
+}
+
+test "with one camera, FIND has nowhere to look" {
+  var session = Session(listing_of(["r5 10:00:00 a.JPG"]))
+  expect session.say("FIND a").starts_with("OK ")
 }
