@@ -4,6 +4,9 @@
 // came first if that gap is less than the second clock's lag. So the pairs whose gaps lie within
 // the lag's range are open, and an answer about one of them settles all those on one side of it.
 // The best question is the one with the median gap.
+//
+// Once a NEAR clue joins two cameras, the open pairs are too close for her to judge. So she's asked
+// to search one camera for a moment that the other caught.
 import ./evidence { Evidence }
 import ./limits { Range }
 import ./listing { Listing }
@@ -13,16 +16,23 @@ import ./stamps { second }
 // end of the range might not narrow it.
 const margin = 2 * second
 
+// Pictures that are stamped this close together count as a burst.
+const burst_reach = 2 * second
+
 // Whichever way it's answered, it settles at least `settles` open pairs.
 pub data Question { first: Size, other: Size, settles: Int }
 
-// `questions` has at most one for each pair of cameras, best first.
-pub data Survey { open_pairs: Int = 0, questions: List<Question> = [] }
+// Asks which of `camera`'s pictures shows the same moment as `picture`.
+pub data Search { picture: Size, camera: Size }
+
+// Each pair of cameras has at most one question about order or one search. The questions are asked
+// first, best first, and then the searches, in the order of their cameras.
+pub data Survey { open_pairs: Int = 0, questions: List<Question> = [], searches: List<Search> = [] }
 
 // Some of one camera's pictures, in shooting order, and their stamps.
 data Roll { pictures: List<Size> = [], stamps: List<Int> = [] }
 
-// No question is about a picture in `skipped`.
+// No question or search is about a picture in `skipped`.
 pub fn survey(known: Evidence, skipped: Set<Size>) -> Survey {
   rolls = rolls_of(known.listing.value, Set())
   askable = rolls_of(known.listing.value, skipped)
@@ -32,7 +42,10 @@ pub fn survey(known: Evidence, skipped: Set<Size>) -> Survey {
     for b in a + 1..rolls.size {
       open = open_gaps(rolls[a].stamps, rolls[b].stamps, lags[b]) else continue
       found.open_pairs += open.count
-      if best_question(open, askable[a], askable[b], skipped.size) is some(question) {
+      if are_joined_by_near(known, a, b) {
+        picture = best_to_search_for(open, askable[a]) else continue
+        found.searches.push(Search { picture, camera: b })
+      } else if best_question(open, askable[a], askable[b], skipped.size) is some(question) {
         found.questions.push(question)
       }
     }
@@ -40,6 +53,14 @@ pub fn survey(known: Evidence, skipped: Set<Size>) -> Survey {
 
   found.questions.sort_by(question => -question.settles)
   found
+}
+
+fn are_joined_by_near(known: Evidence, a: Size, b: Size) -> Bool {
+  pictures = known.listing.pictures
+  known.clues.any(clue => {
+    cameras = (pictures[clue.first].camera, pictures[clue.other].camera)
+    clue.relation is :near(_) and (cameras == (a, b) or cameras == (b, a))
+  })
 }
 
 fn rolls_of(listed: Listing, skipped: Set<Size>) -> List<Roll> {
@@ -139,4 +160,24 @@ fn keep_nearest(edit ties: List<Pair>, pair: Pair, median: Int) {
 fn pick(ties: [Pair], skip_count: Size) -> Pair? {
   percent = (50 + 19 * skip_count) % 100
   ties.get(ties.size * percent / 100)
+}
+
+// Bursts mark the moments that everyone shoots. So of the pictures that are in an open pair, this
+// returns the first with the largest burst around it.
+fn best_to_search_for(open: OpenGaps, firsts: Roll) -> Size? {
+  var best: Size? = none, largest = 0
+  for i, stamp in firsts.stamps {
+    burst = count_between(open.firsts, stamp - burst_reach, stamp + burst_reach)
+    if burst > largest and count_between(open.others, stamp - open.high, stamp - open.low) > 0 {
+      best = firsts.pictures[i]
+      largest = burst
+    }
+  }
+
+  best
+}
+
+// Counts the stamps from `low` to `high`. They're sorted.
+fn count_between(stamps: [Int], low: Int, high: Int) -> Int {
+  stamps.partition_point(stamp => stamp <= high) - stamps.partition_point(stamp => stamp < low)
 }

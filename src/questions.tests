@@ -1,6 +1,7 @@
 import random
 import ./clues { Relation, usual_tolerance }
 import ./helpers { listing_of }
+import ./matches
 import ./model { Hint, Shot }
 
 data OpenPair { first: Size, other: Size, cameras: (Size, Size), gap: Int }
@@ -23,6 +24,17 @@ fn list_open(known: Evidence) -> List<OpenPair> {
   open
 }
 
+// The pairs of cameras that a NEAR clue joins, each in both orders.
+fn list_joined(known: Evidence) -> List<(Size, Size)> {
+  var joined = List<(Size, Size)>()
+  for clue in known.clues.filter(clue => clue.relation is :near(_)) {
+    (a, b) = (known.listing.pictures[clue.first].camera, known.listing.pictures[clue.other].camera)
+    joined.extend([(a, b), (b, a)])
+  }
+
+  joined
+}
+
 test "no pair would settle more than the one that's asked" (
   shots: [Shot; 8],
   hints: [Hint; 3],
@@ -36,6 +48,7 @@ test "no pair would settle more than the one that's asked" (
 
   scores = open
     .filter(pair => not skipped.has(pair.first) and not skipped.has(pair.other))
+    .filter(pair => not list_joined(known).has(pair.cameras))
     .map(pair => {
       peers = open.filter(peer => peer.cameras == pair.cameras)
       settles =
@@ -96,4 +109,55 @@ test "a skip moves to another part of the day" {
   known = Evidence(listing_of(lines.map(line => line[..])))
   expect survey(known, Set()).questions[0].first == 25
   expect survey(known, Set.of([25, 75])).questions[0].first == 44
+}
+
+test "cameras that NEAR joins get the search that the model picks, and the rest a question" (
+  seed: u64,
+) {
+  var rng = random.new(seed)
+  known = model.draw_evidence(edit rng, seconds: 20)
+  pictures = known.listing.pictures
+  skipped = Set.of(List<Size>.filled_by(rng.below(8), _ => rng.below(pictures.size)))
+  open = list_open(known).filter(pair => not skipped.has(pair.first))
+
+  var searches = List<Search>(), asked = List<(Size, Size)>()
+  for a in 0..known.listing.cameras.size {
+    for b in 0..known.listing.cameras.size {
+      pairs = open.filter(pair => pair.cameras == (a, b))
+      if not list_joined(known).has((a, b)) {
+        if pairs.any(pair => not skipped.has(pair.other)) { asked.push((a, b)) }
+        continue
+      }
+
+      best = pairs.min_by(pair => {
+        stamp = pictures[pair.first].stamp
+        burst = pictures.count(each => each.camera == a and (each.stamp - stamp).abs() <= 2_000_000)
+        (-burst, pair.first)
+      })
+
+      if best is some(pair) { searches.push(Search { picture: pair.first, camera: b }) }
+    }
+  }
+
+  found = survey(known, skipped)
+  expect found.searches == searches
+  expect found.questions
+      .map(each => (pictures[each.first].camera, pictures[each.other].camera))
+      .sorted()
+    == asked
+}
+
+test "a search has a match, and any of them ends all doubt between its cameras" (seed: u64) {
+  var rng = random.new(seed)
+  known = model.draw_evidence(edit rng, seconds: 20)
+  for asked in survey(known, Set()).searches {
+    cameras = (known.listing.pictures[asked.picture].camera, asked.camera)
+    found = matches.find(known, asked.picture)[asked.camera]
+    expect not found.is_empty()
+    for other in found {
+      var answered = copy known
+      _ = answered.add(asked.picture, :same(usual_tolerance), other)
+      expect list_open(answered).all(pair => pair.cameras != cameras)
+    }
+  }
 }

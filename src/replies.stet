@@ -1,8 +1,10 @@
 // The wording of replies. Each line begins with a keyword, so that a program can pick lines out.
 import shlex
 import ./clues { Clue, Conflict, usual_tolerance }
+import ./evidence { Evidence }
 import ./files { File }
 import ./listing { Listing }
+import ./matches
 import ./naming { Plan, Slot }
 import ./questions { Survey }
 import ./refusal { Refusal }
@@ -76,15 +78,24 @@ pub fn doubt(found: Survey) -> Text {
   "doubt {found.open_pairs.with_noun("pair", "pairs")} of pictures could be in either order"
 }
 
-pub fn survey(listed: Listing, found: Survey, max_questions: Size) -> List<Text> {
-  [doubt(found)] + found.questions.first_items(max_questions).map(asked => {
+pub fn survey(known: Evidence, found: Survey, max_questions: Size) -> List<Text> {
+  listed = known.listing.value
+  asks = found.questions.first_items(max_questions).map(asked => {
     pair = "{listed.label(asked.first)} {listed.label(asked.other)}"
     "ask {pair} BEFORE, AFTER, SAME or SKIP? (settles at least {asked.settles.with_commas()})"
   })
+
+  // There may be hundreds of searches, so matches are only found for those that are shown.
+  searches = found.searches.first_items(max_questions - asks.size).map(asked => {
+    among = matches.find(known, asked.picture)[asked.camera]
+    "{search(listed, asked.picture, asked.camera, among)} SAME PICTURE or SKIP?"
+  })
+
+  [doubt(found)] + asks + searches
 }
 
 // A line for each camera but the picture's own. `found` has its matches in each.
-pub fn searches(listed: Listing, picture: Size, found: [List<Size>]) -> List<Text> {
+pub fn where_to_look(listed: Listing, picture: Size, found: [List<Size>]) -> List<Text> {
   var lines = List.filled_by(found.size, camera => search(listed, picture, camera, found[camera]))
   _ = lines.remove(listed.pictures[picture].camera)
   lines

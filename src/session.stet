@@ -41,7 +41,7 @@ pub fn Session.file_count(self) -> Int { @listing().file_count() }
 fn Session.survey(self) -> Survey { questions.survey(@evidence, @skipped) }
 
 // What's in doubt, and the next question.
-fn Session.prompt(self) -> List<Text> { replies.survey(@listing(), @survey(), 1) }
+fn Session.prompt(self) -> List<Text> { replies.survey(@evidence, @survey(), 1) }
 
 fn Session.progress(self) -> List<Text> { clocks.describe(@evidence) + @prompt() }
 
@@ -104,7 +104,7 @@ pub fn Session.run(edit self, request: Request) -> Text fails Refusal {
       @add_clue(@listing().find(first), relation, @listing().find(other))
     :answer(answer) => @answer(answer)
     :ask => replies.ok(
-      replies.survey(@listing(), @survey(), max_questions_shown),
+      replies.survey(@evidence, @survey(), max_questions_shown),
       "give a clue, or use NAME",
     )
     :find(name) => @find(@listing().find(name))
@@ -153,7 +153,7 @@ fn Session.answer(edit self, answer: Answer) -> Text fails Refusal {
 }
 
 fn Session.find(self, picture: Size) -> Text {
-  lines = replies.searches(@listing(), picture, matches.find(@evidence, picture))
+  lines = replies.where_to_look(@listing(), picture, matches.find(@evidence, picture))
   replies.ok(lines, "no match is left out if the clues are true")
 }
 

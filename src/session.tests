@@ -414,7 +414,7 @@ test "NEAR does to clocks, doubt, contradictions and names what SAME does" (seed
 }
 
 fn without_questions(reply: Str) -> Text {
-  reply.lines().filter(line => not line.starts_with("ask ")).join("\n")
+  reply.lines().filter(line => not line.contains(" or SKIP?")).join("\n")
 }
 
 // Camera b is about an hour ahead, and both shot a burst ten minutes in.
@@ -493,4 +493,57 @@ test "FIND names and shows pictures as a clue does, and has a line for each othe
 test "with one camera, FIND has nowhere to look" {
   var session = Session(listing_of(["r5 10:00:00 a.JPG"]))
   expect session.say("FIND a").starts_with("OK ")
+}
+
+test "NEAR turns a question into a search, until it's forgotten" {
+  var session = Session(listing_of(close_calls))
+  expect session.introduce().contains("\nask A3.JPG B3.JPG ")
+  expect session.say("NEAR") == """
+    clock a is the reference
+    clock b is +58m29s to +1h2m31s from a
+    doubt 19 pairs of pictures could be in either order
+    search A2.JPG in b among 4 pictures from B2.JPG to B5.JPG SAME PICTURE or SKIP?
+    OK clue 1 accepted
+
+    """
+  expect session.lines("CLUES", "clue") == ["clue 1 NEAR A3.JPG B3.JPG 2m0s"]
+  expect session.say("FORGET 1").contains("\nask A3.JPG B3.JPG ")
+  expect session.lines("NEAR 30s", "clock")[1] == "clock b is +59m59s to +1h1m1s from a"
+}
+
+// Returns the reply's questions, without the answers that they offer.
+fn Session.questions(edit self, line: Str) -> List<Text> {
+  @say(line)
+    .lines()
+    .filter(each => each.contains(" or SKIP?"))
+    .map(each => "{each.cut_text(" BEFORE,").0.trim_suffix(" SAME PICTURE or SKIP?")}")
+}
+
+const third_camera: List<Str> = ["c 13:00:00 C1.JPG", "c 13:10:00 C2.JPG", "c 13:20:00 C3.JPG"]
+
+test "searches come after the questions about order, by their cameras" {
+  var session = Session(listing_of(close_calls + third_camera))
+  in_b = "search A2.JPG in b among 2 pictures from B2.JPG to B3.JPG"
+  in_c = "search A2.JPG in c among 1 picture from C2.JPG to C2.JPG"
+  expect session.questions("NEAR A1 B1 1m") == ["ask A7.JPG C3.JPG"]
+  expect session.questions("ASK") == ["ask A7.JPG C3.JPG", "ask B4.JPG C2.JPG", in_b]
+
+  _ = session.say("NEAR A1 C1 30s")
+  expect session.questions("ASK") == ["ask B6.JPG C3.JPG", in_b, in_c]
+  expect session.lines("FIND B1", "search") == [
+    "search B1.JPG in a among 1 picture from A1.JPG to A1.JPG",
+    "search B1.JPG in c among 1 picture from C1.JPG to C1.JPG",
+  ]
+}
+
+test "ASK shows three questions at most, of either kind" {
+  var session = Session(listing_of([
+    "a 10:00:00 a.JPG", "b 10:00:00 b.JPG", "c 10:00:00 c.JPG", "d 10:00:00 d.JPG",
+  ]))
+  for pair in ["d c", "b d", "c b"] { _ = session.say("NEAR {pair}") }
+  expect session.questions("ASK") == ["ask a.JPG b.JPG", "ask a.JPG c.JPG", "ask a.JPG d.JPG"]
+
+  for pair in ["a d", "c a", "a b"] { _ = session.say("NEAR {pair}") }
+  expect session.questions("ASK").map(line => line.first_bytes(17))
+    == ["search a.JPG in b", "search a.JPG in c", "search a.JPG in d"]
 }
