@@ -83,7 +83,8 @@ A request is a line of UTF-8, with words quoted as in a shell. Each line of a re
 | `NEAR A B [WITHIN]` | A and B are too close to call, but within 2m or as given, up to 24h |
 | `BEFORE A B`, `AFTER A B` | A was taken before B, or after it |
 | `ASK` | Shows up to three questions: those about order, best first, and then searches |
-| `SAME`, `NEAR [WITHIN]`, `BEFORE`, `AFTER`, `SKIP` | Answers the first question. Skipped pictures aren't asked about again |
+| `SAME`, `NEAR [WITHIN]`, `BEFORE`, `AFTER`, `SKIP` | Answers the first question if it's about order. Skipped pictures aren't asked about again |
+| `SAME B`, `SKIP` | Answers the first question if it's a search. SKIP skips its picture, and those from that camera stamped within 10s of it |
 | `FIND A` | Shows where to look in each other camera for A's moment |
 | `CLUES`, `FORGET NUMBER` | Shows the clues as commands that could be sent again, or takes one back |
 | `CLOCKS` | Shows each clock's possible error. `+` means ahead |
@@ -101,6 +102,8 @@ A's matches are the pictures B for which `SAME A B` wouldn't now be a contradict
 NEAR counts as SAME does, but while it joins two cameras, there are no more questions about their order. They get a search instead, for a picture that's in a burst if possible. Searches come after all questions about order.
 
     search A2.JPG in b among 4 pictures from B2.JPG to B5.JPG SAME PICTURE or SKIP?
+
+If that's the first question, `SAME B3` means `SAME A2 B3`. Answering with any match leaves no pair from those two cameras in doubt.
 
 A listing's line is `CAMERA TIME PATH`, in any order of lines. The path is the rest of the line, unquoted. The time is what the camera's clock showed, as in `2026-06-13T14:03:22.25`, with no zone. If the fields are separated by tabs, the camera may have spaces and the time may be Exif's `2026:06:13 14:03:22`. Write `-` for a time or a camera that a companion doesn't have. NOTES.md says how companions are matched. Namesakes from one camera in different folders are different pictures if they're stamped over 2 seconds apart. Up to 60 seconds apart, the reply has a `note` that they may be one.
 

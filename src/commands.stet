@@ -24,7 +24,7 @@ pub type Request =
   | confirm
 
 // A reply to the first question that the server asked.
-pub type Answer = same | near(Tolerance) | before | after | skip
+pub type Answer = same | same_as(picture: Text) | near(Tolerance) | before | after | skip
 
 table Verb | arguments: Str   | purpose: Str {
   listing  | ""               | "then a line of CAMERA TIME PATH for each file, and END"
@@ -33,7 +33,7 @@ table Verb | arguments: Str   | purpose: Str {
   before   | "[A B]"          | "A was taken before B"
   after    | "[A B]"          | "A was taken after B"
   ask      | ""               | "show the best questions"
-  skip     | ""               | "never ask about the first question's two pictures"
+  skip     | ""               | "never ask about the first question's pictures, or a search's scene"
   find     | "A"              | "show where each other camera could have A's moment"
   forget   | "NUMBER"         | "take a clue back"
   clues    | ""               | "show the clues so far"
@@ -50,8 +50,18 @@ fn Verb.usage(self) -> Text { "{@name.upper_ascii()} {@arguments}".trim() }
 pub const help_summary = "A and B are paths or names; leave them out to answer the first question"
 
 pub fn help() -> List<Text> {
-  Verb.all.map(verb => "help {verb.usage().pad_end(22)}{verb.purpose}")
+  var lines = List<Text>()
+  for verb in Verb.all {
+    lines.push(help_line(verb.usage(), verb.purpose))
+    if verb is :same {
+      lines.push(help_line("SAME B", "B shows the moment that's searched for"))
+    }
+  }
+
+  lines
 }
+
+fn help_line(usage: Str, purpose: Str) -> Text { "help {usage.pad_end(22)}{purpose}" }
 
 pub fn parse(line: [u8]) -> Command fails Refusal {
   unknown = Refusal { code: :unknown, message: "that isn't a command; try HELP" }
@@ -80,6 +90,7 @@ fn parse_request(verb: Verb, arguments: [Text]) -> Request? {
     (:before, [a, b]) => :clue(a, :before, b)
     (:after, [a, b]) => :clue(b, :before, a)
     (:same, []) => :answer(:same)
+    (:same, [b]) => :answer(:same_as(b))
     (:near, []) => :answer(:near(usual_nearness))
     (:near, [within]) => :answer(:near(try parse_tolerance(within)))
     (:before, []) => :answer(:before)

@@ -1,6 +1,7 @@
 test "a clue's pictures may be quoted, and AFTER is BEFORE the other way around" {
   expect parse("same 'a b.JPG' c") == :on_listing(:clue("a b.JPG", :same(1_000_000), "c"))
   expect parse(" SAME a b 1m30s") == :on_listing(:clue("a", :same(90_000_000), "b"))
+  expect parse("SAME 'a b'") == :on_listing(:answer(:same_as("a b")))
   expect parse("AFTER a b") == parse("BEFORE b a")
 }
 
@@ -21,7 +22,7 @@ test "FIND takes one picture" {
 
 test "wrong arguments are told apart from an unknown command" {
   wrong =
-    each("SAME a", "SAME a b -1s", "SAME a b 25h", "SAME a b 5", "FORGET x", "CLUES a", "SAME 'a")
+    each("BEFORE a", "SAME a b -1s", "SAME a b 25h", "SAME a b 5", "FORGET x", "CLUES a", "SAME 'a")
   expect parse(wrong) fails Refusal { code: :usage, .. }
   expect parse(each("", "SAEM a b", "it's")) fails Refusal { code: :unknown, .. }
 }

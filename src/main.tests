@@ -40,6 +40,16 @@ test "the server greets, helps and says goodbye" with scenarios {
   })
 }
 
+test "HELP shows NEAR, FIND and the answer to a search" with scenarios {
+  with_server(() => {
+    connect("a")
+    reply = send("a", "HELP\n")
+    for form in ["NEAR [A B] [WITHIN]", "FIND A", "SAME B"] {
+      expect reply.contains("help {form}  ")
+    }
+  })
+}
+
 test "a stranger's protocol closes the connection" with scenarios {
   with_server(() => {
     connect("a")

@@ -19,6 +19,9 @@ const margin = 2 * second
 // Pictures that are stamped this close together count as a burst.
 const burst_reach = 2 * second
 
+// If she can't find one picture's moment, those stamped this close to it won't be easier.
+const scene_reach = 10 * second
+
 // Whichever way it's answered, it settles at least `settles` open pairs.
 pub data Question { first: Size, other: Size, settles: Int }
 
@@ -53,6 +56,15 @@ pub fn survey(known: Evidence, skipped: Set<Size>) -> Survey {
 
   found.questions.sort_by(question => -question.settles)
   found
+}
+
+// The pictures that are skipped with a search, including its own.
+pub fn Search.scene(self, listed: Listing) -> List<Size> {
+  sought = listed.pictures[@picture]
+  List<Size>.filled_by(listed.pictures.size, position => position).filter(position => {
+    picture = listed.pictures[position]
+    picture.camera == sought.camera and (picture.stamp - sought.stamp).abs() <= scene_reach
+  })
 }
 
 fn are_joined_by_near(known: Evidence, a: Size, b: Size) -> Bool {

@@ -7,7 +7,7 @@ import ./evidence { Evidence }
 import ./listing { Listing }
 import ./matches
 import ./naming { Pause, Plan, Prefix, is_chronological }
-import ./questions { Survey }
+import ./questions { Question, Search, Survey }
 import ./refusal { Refusal }
 import ./renames { overwrites_nothing, planned }
 import ./replies { has_lines }
@@ -67,7 +67,7 @@ pub fn Session.run(edit self, request: Request) -> Text fails Refusal {
         and clue.first == @listing().find(first)
         and clue.relation == relation
         and clue.other == @listing().find(other)
-      :answer(:same | :near(_) | :before | :after) =>
+      :answer(:same | :same_as(_) | :near(_) | :before | :after) =>
         @evidence.clues.last() is some(clue) and @evidence.clues == had + [clue]
       else => @evidence.clues == had
     }
@@ -138,18 +138,40 @@ fn Session.add_clue(edit self, first: Size, relation: Relation, other: Size) -> 
 }
 
 fn Session.answer(edit self, answer: Answer) -> Text fails Refusal {
-  asked = @survey().questions.first()
-    else fail Refusal { code: :state, message: "there's no question to answer" }
+  found = @survey()
+  if found.questions.first() is some(asked) { return @answer_order(asked, answer) }
+  if found.searches.first() is some(asked) { return @answer_search(asked, answer) }
+  fail Refusal { code: :state, message: "there's no question to answer" }
+}
+
+fn Session.answer_order(edit self, asked: Question, answer: Answer) -> Text fails Refusal {
   match answer {
     :same => @add_clue(asked.first, :same(usual_tolerance), asked.other)
     :near(tolerance) => @add_clue(asked.first, :near(tolerance), asked.other)
     :before => @add_clue(asked.first, :before, asked.other)
     :after => @add_clue(asked.other, :before, asked.first)
-    :skip => {
-      @skipped.extend([asked.first, asked.other])
-      replies.ok(@prompt(), "skipped")
+    :skip => @skip([asked.first, asked.other])
+    :same_as(_) => fail Refusal {
+      code: :state,
+      message: "the question isn't a search; give both pictures, or none",
     }
   }
+}
+
+fn Session.answer_search(edit self, asked: Search, answer: Answer) -> Text fails Refusal {
+  match answer {
+    :same_as(name) => @add_clue(asked.picture, :same(usual_tolerance), @listing().find(name))
+    :skip => @skip(asked.scene(@listing()))
+    :same | :near(_) | :before | :after => fail Refusal {
+      code: :state,
+      message: "the question is a search; use SAME PICTURE or SKIP",
+    }
+  }
+}
+
+fn Session.skip(edit self, pictures: [Size]) -> Text {
+  @skipped.extend(pictures)
+  replies.ok(@prompt(), "skipped")
 }
 
 fn Session.find(self, picture: Size) -> Text {

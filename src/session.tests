@@ -92,7 +92,8 @@ test "skipped pictures aren't asked about again, and their doubt remains" {
   expect not next.contains("r2") and not next.contains("z2")
 
   for _ in 0..2 { _ = session.say("SKIP") }
-  expect session.say(each("SKIP", "NEAR", "NEAR 5s")) == "ERR state there's no question to answer\n"
+  expect session.say(each("SKIP", "NEAR", "NEAR 5s", "SAME z1"))
+    == "ERR state there's no question to answer\n"
   expect session.lines("ASK", "doubt") == ["doubt 11 pairs of pictures could be in either order"]
 }
 
@@ -498,6 +499,7 @@ test "with one camera, FIND has nowhere to look" {
 test "NEAR turns a question into a search, until it's forgotten" {
   var session = Session(listing_of(close_calls))
   expect session.introduce().contains("\nask A3.JPG B3.JPG ")
+  expect session.say(each("SAME B3", "SAME B9")).starts_with("ERR state")
   expect session.say("NEAR") == """
     clock a is the reference
     clock b is +58m29s to +1h2m31s from a
@@ -530,6 +532,7 @@ test "searches come after the questions about order, by their cameras" {
 
   _ = session.say("NEAR A1 C1 30s")
   expect session.questions("ASK") == ["ask B6.JPG C3.JPG", in_b, in_c]
+  expect session.say("SAME B3").starts_with("ERR state")
   expect session.lines("FIND B1", "search") == [
     "search B1.JPG in a among 1 picture from A1.JPG to A1.JPG",
     "search B1.JPG in c among 1 picture from C1.JPG to C1.JPG",
@@ -546,4 +549,68 @@ test "ASK shows three questions at most, of either kind" {
   for pair in ["a d", "c a", "a b"] { _ = session.say("NEAR {pair}") }
   expect session.questions("ASK").map(line => line.first_bytes(17))
     == ["search a.JPG in b", "search a.JPG in c", "search a.JPG in d"]
+}
+
+// The first question is a search for A2.
+fn searching() -> Session {
+  var session = Session(listing_of(close_calls))
+  expect session.say("NEAR A1 B1 1m") == """
+    clock a is the reference
+    clock b is +59m19s to +1h1m21s from a
+    doubt 13 pairs of pictures could be in either order
+    search A2.JPG in b among 2 pictures from B2.JPG to B3.JPG SAME PICTURE or SKIP?
+    OK clue 1 accepted
+
+    """
+  session
+}
+
+test "a search is answered by SAME and one picture" {
+  var session = searching()
+  for line in ["SAME", "BEFORE", "AFTER", "NEAR", "NEAR 5s"] {
+    expect session.say(line) == "ERR state the question is a search; use SAME PICTURE or SKIP\n"
+  }
+
+  refused = session.say("SAME B5")
+  expect refused.starts_with("clue 1 NEAR A1.JPG B1.JPG 1m0s\nbecause ")
+  expect refused.ends_with("ERR conflict that contradicts clue 1\n")
+  expect session.say("SAME B3") == """
+    clock a is the reference
+    clock b is +1h0m28s to +1h0m32s from a
+    doubt none, except between pictures a few seconds apart
+    OK clue 2 accepted
+
+    """
+  expect session.lines("CLUES", "clue")[1] == "clue 2 SAME A2.JPG B3.JPG"
+}
+
+test "SAME B means SAME A B, whatever B is" {
+  var short = searching(), long = searching()
+  other = each("A2", "A3", "A8", "B2", "B7", "B9")
+  for line in ["NAME w", "SAME {other}", "CLUES", "CONFIRM"] {
+    expect short.say(line) == long.say(line.replace("SAME", "SAME A2"))
+  }
+}
+
+test "SKIP moves a search to another scene, whose pictures can still be matches" {
+  var session = searching()
+  expect session.questions("SKIP") == ["search A6.JPG in b among 1 picture from B6.JPG to B6.JPG"]
+  expect session.skipped == Set.of([1, 2, 3, 4])
+  expect session.questions("SKIP") == ["search A1.JPG in b among 1 picture from B1.JPG to B1.JPG"]
+  expect session.say("SKIP") == "doubt 13 pairs of pictures could be in either order\nOK skipped\n"
+  expect session.say(each("SKIP", "SAME B3")) == "ERR state there's no question to answer\n"
+  expect session.lines("FIND B3", "search")
+    == ["search B3.JPG in a among 4 pictures from A2.JPG to A5.JPG"]
+  expect session.say("SAME A2 B3").ends_with("OK clue 2 accepted\n")
+}
+
+test "SKIP takes a search's own camera for 10 seconds each way, and keeps naming mode" {
+  times = ["09.999", "10", "20", "20", "20", "30", "30.001"]
+  lines = List.filled_by(7, i => "a 10:00:{times[i]} a{i}.JPG") + ["b 10:00:20 b.JPG"]
+  var session = Session(listing_of(lines.map(line => line[..])))
+  expect session.questions("NEAR a0 b")[0].starts_with("search a2.JPG ")
+  _ = session.say("NAME w")
+  expect session.questions("SKIP")[0].starts_with("search a0.JPG ")
+  expect session.skipped == Set.of([1, 2, 3, 4, 5])
+  expect session.say("CONFIRM").ends_with("OK 8 files to rename\n")
 }
