@@ -118,6 +118,47 @@ def rename_real_files():
     assert files_in(folder) == {path: path for path in truth}
 
 
+def search_for_shared_moments():
+    """Can't judge pairs under a minute apart, but can spot a moment where she's told to look."""
+    rng = random.Random(3)
+    moments = [rng.uniform(10, 20) * 3600 for _ in range(40)]
+    lines, truth, rolls = [], {}, {}
+    for camera, error in {"r5": 0, "z6": 3725.4, "phone": -20_000.7}.items():
+        bursts = [at + frame / 5 for at in moments if rng.random() < 0.6 for frame in range(4)]
+        times = sorted(bursts + [rng.uniform(10, 20) * 3600 for _ in range(900)])
+        rolls[camera] = [f"{camera}/IMG_{number:04}.JPG" for number in range(len(times))]
+        for path, at in zip(rolls[camera], times):
+            lines.append(f"{camera} {stamp(at + error)} {path}")
+            truth[path] = at
+
+    def answer(question):
+        keyword, first, *rest = question.split()
+        if keyword == "ask":
+            gap = truth[rest[0]] - truth[first]
+            return "NEAR" if abs(gap) < 60 else "BEFORE" if gap > 0 else "AFTER"
+        roll = rolls[rest[1]]
+        shown = roll[roll.index(rest[6]) : roll.index(rest[8]) + 1]
+        same = [path for path in roll if abs(truth[path] - truth[first]) <= 1]
+        assert len(shown) == int(rest[3]) and set(same) <= set(shown), question
+        return f"SAME {same[0]}" if same else "SKIP"
+
+    session = Session()
+    reply = session.send(listing(lines))
+    answers = 0
+    while questions := [line for line in reply if line.endswith("SKIP?") or line.startswith("ask ")]:
+        reply = session.send(answer(questions[0]))
+        answers += 1
+        assert answers <= 30
+    assert picked("doubt", reply)[0].startswith("none")
+
+    session.send("NAME w")
+    latest = 0
+    for line in picked("name", session.send("PREVIEW")):
+        at = truth[line.split()[2]]
+        assert at > latest - 5
+        latest = max(latest, at)
+
+
 def rename_on_a_changed_disk():
     """Has each file go missing, each new name be taken, and the renames stop after each one."""
     paths = ["a.CR2", "a.xmp", "it's b.CR2", "c.CR2"]
@@ -158,8 +199,9 @@ def largest_listing():
     timed(session, listing(lines), "ERR limit")
     timed(session, listing(line + "x" for line in lines[:-1]), "ERR limit")
     timed(session, listing(lines[:-1]))
-    for request in ["SAME", "SKIP", "BEFORE", "ASK", "CLOCKS", "FORGET 1", f'NAME "{quotes[:64]}" 1us']:
+    for request in ["SAME", "SKIP", "BEFORE", "NEAR", "ASK", "CLOCKS", "FORGET 1", f'NAME "{quotes[:64]}" 1us']:
         timed(session, request)
+    assert len(picked("search", timed(session, "FIND 000000"))) == 31
     assert len(picked("name", timed(session, "PREVIEW"))) == 50_000
     assert len(timed(session, "CONFIRM")) == 100_001
 
@@ -174,6 +216,18 @@ def most_notes():
     assert len(timed(session, "CONFIRM")) == 100_001
 
 
+def largest_searches():
+    """Has the most files, with a search for each pair of cameras and every picture a match."""
+    session = Session()
+    timed(session, listing(f"c{i % 3} {stamp(i // 6)} {i}.JPG" for i in range(50_000)))
+    for pair in ["0 1", "0 2", "1 2"]:
+        timed(session, f"NEAR {pair} 24h")
+    searches = picked("search", timed(session, "ASK"))
+    assert [line.split()[4] for line in searches] == ["16,667", "16,666", "16,666"]
+    for request in ["FIND 25000", "SKIP", "SAME 25000"]:
+        timed(session, request)
+
+
 def most_clues():
     """Has the most clues, in one chain, which gives the longest paths."""
     session = Session()
@@ -183,6 +237,8 @@ def most_clues():
     timed(session, "BEFORE 999 0", "ERR conflict")
     timed(session, "BEFORE 999 1000")
     timed(session, "BEFORE 1000 1001", "ERR limit")
+    timed(session, "NEAR 1000 1001", "ERR limit")
+    timed(session, "FIND 1000")
 
 
 def main():
@@ -191,7 +247,8 @@ def main():
     try:
         assert server.stdout.readline().startswith(b"listening")
         with ThreadPoolExecutor() as pool:
-            sessions = [rename_real_files, rename_on_a_changed_disk, largest_listing, most_clues]
+            sessions = [rename_real_files, search_for_shared_moments, rename_on_a_changed_disk]
+            sessions += [largest_listing, largest_searches, most_clues]
             clients = [pool.submit(f) for f in sessions]
         for client in clients:
             client.result()
