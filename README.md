@@ -127,6 +127,11 @@ The proofs begin with the listing's lines and the commands as they were read, an
 - FORGET takes back just the numbered clue, and is only refused if there's none. No other request loses a clue.
 - If the clues are true, each `clock` line is true as it's written, with its sign, its rounding and the camera that it's shown against. The proof would allow a range that's too wide, or a line that says `unknown`.
 
+**Matches and questions**
+- If the clues are true, every picture that was taken within a second of A is among the matches that are found for A. The proof would allow too many matches, and doesn't cover the line that counts them and gives the first and last.
+- FIND changes nothing.
+- No question about order is chosen for two cameras that a NEAR clue joins. The proof would allow too few questions.
+
 **Names**
 - The sequence has each picture once, numbered from 1. It keeps each camera's order, and follows every BEFORE and AFTER clue. This rests on the check of the timeline, below.
 - Different pictures never get the same base name. Each of a picture's files is in the rename list exactly once, gets that picture's base name, and keeps its folder and extension.
@@ -146,6 +151,7 @@ Both checks are proved to let nothing wrong through. That they pass when they sh
 - The notes about namesakes, which are compared with a slow model, and the order of the notes.
 - Which listings and prefixes are refused, including a prefix that clashes with a folder. Drawn listings are compared with a slow model, and then renamed and restored.
 - That every contradiction is found, that none of the clues shown is spare, that a clock is shown against the first camera that it's tied to, that ranges are as narrow as they can be, and that no question would settle more pairs between its two cameras. These are compared with a slow model.
-- Which clue a bare answer gives, that names have her prefix, which pictures NAME's outline shows, the pauses, and that the names sort in the order of the sequence.
-- The quoting of paths, and the wording of `name` lines, of conflicts and of all else but the `clock`, `rename` and `reverse` lines. Drawn dialogues are checked against a plain record of their clues and previews.
-- The connection, which carries a session from one request to the next. test/session.py plays a wedding through the built server, renames real files and restores them with the commands above, and runs the largest sizes.
+- That SAME is accepted for every match, which picture a search is about, the order of the searches, and that any match ends the doubt between a search's cameras. These are compared with a slow model too.
+- Which clue an answer gives, which pictures SKIP skips, that names have her prefix, which pictures NAME's outline shows, the pauses, and that the names sort in the order of the sequence.
+- The quoting of paths, and the wording of `name` and `search` lines, of conflicts and of all else but the `clock`, `rename` and `reverse` lines. Drawn dialogues are checked against a plain record of their clues and previews.
+- The connection, which carries a session from one request to the next. test/session.py plays a wedding through the built server, and another with NEAR and searches. It renames real files and restores them with the commands above, and runs the largest sizes.

@@ -7,6 +7,7 @@
 //
 // Once a NEAR clue joins two cameras, the open pairs are too close for her to judge. So she's asked
 // to search one camera for a moment that the other caught.
+import ./clues { Clue }
 import ./evidence { Evidence }
 import ./limits { Range }
 import ./listing { Listing }
@@ -37,6 +38,9 @@ data Roll { pictures: List<Size> = [], stamps: List<Int> = [] }
 
 // No question or search is about a picture in `skipped`.
 pub fn survey(known: Evidence, skipped: Set<Size>) -> Survey {
+  // She's never asked the order of two cameras' pictures after she has said that she can't tell.
+  claim every asked in result.questions { not is_too_close_to_call(known, asked) }
+
   rolls = rolls_of(known.listing.value, Set())
   askable = rolls_of(known.listing.value, skipped)
   var found = Survey {}
@@ -58,6 +62,18 @@ pub fn survey(known: Evidence, skipped: Set<Size>) -> Survey {
   found
 }
 
+spec fn is_too_close_to_call(known: Evidence, asked: Question) -> Bool {
+  any clue in known.clues {
+    clue.relation is :near(_) and is_about_same_cameras(known.listing.value, asked, clue)
+  }
+}
+
+spec fn is_about_same_cameras(listed: Listing, asked: Question, clue: Clue) -> Bool {
+  (a, b) = (listed.pictures.get(asked.first)?.camera, listed.pictures.get(asked.other)?.camera)
+  (c, d) = (listed.pictures.get(clue.first)?.camera, listed.pictures.get(clue.other)?.camera)
+  (a == c and b == d) or (a == d and b == c)
+}
+
 // The pictures that are skipped with a search, including its own.
 pub fn Search.scene(self, listed: Listing) -> List<Size> {
   sought = listed.pictures[@picture]
@@ -76,6 +92,10 @@ fn are_joined_by_near(known: Evidence, a: Size, b: Size) -> Bool {
 }
 
 fn rolls_of(listed: Listing, skipped: Set<Size>) -> List<Roll> {
+  claim every camera, roll in result {
+    every picture in roll.pictures { listed.pictures.get(picture)?.camera == camera }
+  }
+
   var rolls = List.filled(listed.cameras.size, Roll {})
   for position, picture in listed.pictures {
     if skipped.has(position) { continue }
@@ -130,11 +150,19 @@ fn OpenGaps.median(self) -> Int {
 
 // If the median's pictures were skipped, the best that's left is the nearest on one side or other.
 fn best_question(open: OpenGaps, firsts: Roll, others: Roll, skip_count: Size) -> Question? {
+  claim if result is some(asked) {
+    firsts.pictures.has(asked.first) and others.pictures.has(asked.other)
+  }
+
   median = open.median()
   var lower = List<Pair>(), higher = List<Pair>()
   for i, stamp in firsts.stamps {
+    invariant are_from(lower, firsts, others) and are_from(higher, firsts, others)
+
     split = others.stamps.partition_point(other => stamp - other > median)
     for j in max(split - 1, 0)..min(split + 1, others.stamps.size) {
+      invariant are_from(lower, firsts, others) and are_from(higher, firsts, others)
+
       pair = Pair {
         first: firsts.pictures[i],
         other: others.pictures[j],
@@ -158,7 +186,15 @@ fn best_question(open: OpenGaps, firsts: Roll, others: Roll, skip_count: Size) -
 
 data Pair { first: Size, other: Size, gap: Int }
 
+spec fn are_from(pairs: [Pair], firsts: Roll, others: Roll) -> Bool {
+  every pair in pairs {
+    firsts.pictures.has(pair.first) and others.pictures.has(pair.other)
+  }
+}
+
 fn keep_nearest(edit ties: List<Pair>, pair: Pair, median: Int) {
+  claim every tie in ties { tie == pair or (old ties).has(tie) }
+
   if ties.first() is some(best) {
     if (pair.gap - median).abs() > (best.gap - median).abs() { return }
     if pair.gap != best.gap { ties.clear() }

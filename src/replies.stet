@@ -94,8 +94,10 @@ pub fn survey(known: Evidence, found: Survey, max_questions: Size) -> List<Text>
   [doubt(found)] + asks + searches
 }
 
-// A line for each camera but the picture's own. `found` has its matches in each.
-pub fn where_to_look(listed: Listing, picture: Size, found: [List<Size>]) -> List<Text> {
+// A line for each camera but the picture's own.
+pub fn where_to_look(known: Evidence, picture: Size) -> List<Text> {
+  listed = known.listing.value
+  found = matches.find(known, picture)
   var lines = List.filled_by(found.size, camera => search(listed, picture, camera, found[camera]))
   _ = lines.remove(listed.pictures[picture].camera)
   lines

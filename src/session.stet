@@ -5,7 +5,6 @@ import ./clues { Relation, usual_tolerance }
 import ./commands { Answer, Request }
 import ./evidence { Evidence }
 import ./listing { Listing }
-import ./matches
 import ./naming { Pause, Plan, Prefix, is_chronological }
 import ./questions { Question, Search, Survey }
 import ./refusal { Refusal }
@@ -99,6 +98,12 @@ pub fn Session.run(edit self, request: Request) -> Text fails Refusal {
     has_lines(result, clocks.describe(@evidence) + @prompt())
   }
 
+  // FIND shows the matches by the clues as they are now, and changes nothing.
+  claim if succeeds and request is :find(name) {
+    identical(self, old self)
+      and has_lines(result, replies.where_to_look(@evidence, @listing().find(name)))
+  }
+
   match request {
     :clue(first, relation, other) =>
       @add_clue(@listing().find(first), relation, @listing().find(other))
@@ -175,7 +180,7 @@ fn Session.skip(edit self, pictures: [Size]) -> Text {
 }
 
 fn Session.find(self, picture: Size) -> Text {
-  lines = replies.where_to_look(@listing(), picture, matches.find(@evidence, picture))
+  lines = replies.where_to_look(@evidence, picture)
   replies.ok(lines, "no match is left out if the clues are true")
 }
 
