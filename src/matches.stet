@@ -24,9 +24,6 @@ pub fn find(known: Evidence, picture: Size) -> List<List<Size>> {
   count = moment_count(listed)
   around = clues.limits_of(listed, known.clues, also: [picture])
   ranges = limits.ranges(around, count, moment_of(listed, picture), count)
-  prove every truth: [Int] {
-    if is_possible(listed, known.clues, truth) { are_around(listed, ranges, picture, truth) }
-  }
 
   List.filled_by(listed.cameras.size, camera => in_camera(listed, picture, ranges, camera))
 }

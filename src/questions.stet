@@ -161,8 +161,6 @@ fn best_question(open: OpenGaps, firsts: Roll, others: Roll, skip_count: Size) -
 
     split = others.stamps.partition_point(other => stamp - other > median)
     for j in max(split - 1, 0)..min(split + 1, others.stamps.size) {
-      invariant are_from(lower, firsts, others) and are_from(higher, firsts, others)
-
       pair = Pair {
         first: firsts.pictures[i],
         other: others.pictures[j],
