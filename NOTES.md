@@ -1,7 +1,7 @@
 # Notes
 
 ## Open questions about the spec
-None.
+- What should INTO do with a picture that has two files with one extension, such as card/IMG_1.JPG and backup/IMG_1.JPG? In one folder they'd have one path, so rules 6 and 12 can't both hold. For now that NAME is refused.
 
 ## Rules that must always hold
 1. Pictures from one camera keep their shooting order.
@@ -15,6 +15,8 @@ None.
 9. A picture is among another's matches just when it could show the same moment. So if my clues are true, the one that I'm looking for is never left out.
 10. Once I answer a search with one of its matches, no pair from those two cameras is in doubt.
 11. Two cameras that a NEAR clue joins get no question about order.
+12. After NAME with INTO, every file in the rename list goes into that folder, with the file name that it would have had without INTO.
+13. A session that never uses INTO leaves each file in its own folder.
 
 ## Other rules
 **Pictures**
@@ -63,6 +65,8 @@ None.
 - A base name is PREFIX-PART-NUMBER. The number runs on through the parts, and both grow wider if they have to.
 - A prefix has at most 64 bytes, no leading `-`, no space at either end, and none of `. / \ : * ? " < > |`.
 - A prefix is refused if a listed file, or a folder that one is in, already has one of its base names, or one of its new paths, so the renames are safe in any order.
+- INTO's folder follows the rules for a listed path, apart from those about extensions. It may end in one `/`, which doesn't count toward its 400 bytes. So `/` alone is refused, as `.` is.
+- NAME with INTO gets `ERR taken` if two of a picture's files would get one path, or if a listed file has the path of the folder, or of one that it's in.
 - Names can be confirmed while pairs are still in doubt. The reply to NAME says how many.
 
 **Connections**
