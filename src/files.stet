@@ -17,6 +17,8 @@ const sidecar_extensions = "aae acr arp cos dop json on1 pp3 thm txt wav xml xmp
 // In "card/IMG_1.CR2.xmp", the folder is "card/", the stem "IMG_1" and the suffix ".CR2.xmp".
 pub data File { folder: Text, stem: Text, suffix: Text }
 
+pub type Folder = Text where it.ends_with("/")
+
 pub fn File.path(self) -> Text { "{@folder}{@stem}{@suffix}" }
 
 pub fn File.kind(self) -> Kind { kind_of(@suffix.cut_last('.').1 else return :other) }
@@ -59,6 +61,29 @@ pub fn parse(given: Str) -> File fails InvalidPath {
   // It starts from the root just when the listed path does.
   claim if succeeds { result.path().starts_with("/") == given.starts_with("/") }
 
+  path = checked_path(given)
+  name_start = if path.find_last('/') is some(slash) { slash + 1 } else { 0 }
+  name = path[name_start..]
+  stem = stem_of(name)
+  suffix = name[stem.size..]
+  if suffix.size > max_suffix_size {
+    fail InvalidPath { reason: "has an extension of over {max_suffix_size} bytes" }
+  }
+
+  File { folder: path[..name_start], stem, suffix }
+}
+
+// Reads a folder's path, which may end in a slash. The result always does, as a File's folder does.
+pub fn parse_folder(given: Str) -> Folder fails InvalidPath {
+  // It's the very folder that was given.
+  claim if succeeds { result == "{given.trim_suffix("/").trim_prefix("./")}/" }
+  claim if succeeds { result.starts_with("/") == given.starts_with("/") }
+
+  "{checked_path(given.trim_suffix("/"))}/"
+}
+
+// Applies the rules that files and folders share, and drops a leading "./".
+fn checked_path(given: Str) -> Str fails InvalidPath {
   path = given.trim_prefix("./")
   if path.size > max_path_size { fail InvalidPath { reason: "is over {max_path_size} bytes" } }
   if path.has('\\') {
@@ -73,15 +98,7 @@ pub fn parse(given: Str) -> File fails InvalidPath {
     fail InvalidPath { reason: "has an empty part, or a . or .." }
   }
 
-  name_start = if path.find_last('/') is some(slash) { slash + 1 } else { 0 }
-  name = path[name_start..]
-  stem = stem_of(name)
-  suffix = name[stem.size..]
-  if suffix.size > max_suffix_size {
-    fail InvalidPath { reason: "has an extension of over {max_suffix_size} bytes" }
-  }
-
-  File { folder: path[..name_start], stem, suffix }
+  path
 }
 
 pub fn has_unsafe_character(text: Str) -> Bool {

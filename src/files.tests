@@ -38,3 +38,25 @@ expect key(" A ") == key(" a ") and key("a ") != key("a") and key(" a") != key("
 test "a path that begins with .// has an empty part, and isn't taken for one from the root" {
   expect parse(".//card/a.CR2") fails InvalidPath { .. }
 }
+
+test "a folder loses a leading ./, ends in one slash, and has no extension" {
+  expect parse_folder(each("day/all", "day/all/", "./day/all", "./day/all/")) == "day/all/"
+  expect parse_folder("/photos/2026.06.13") == "/photos/2026.06.13/"
+  expect parse_folder(" a ") == " a /"
+  expect parse_folder("a." + "b".repeat(40)) == "a.{"b".repeat(40)}/"
+}
+
+test "a folder that's ambiguous or unsafe to print is refused" {
+  for folder in ["", "/", "//", ".", "./", ".//", ".//a", "././a", "..", "../a", "a/..", "a/./"] {
+    expect parse_folder(folder) fails InvalidPath { .. }
+  }
+
+  expect parse_folder(each("a//", "a//b", "//a", "a\\b", "a\tb", "a\nb")) fails InvalidPath { .. }
+}
+
+test "a folder has at most 400 bytes, apart from a leading ./ and its last slash" {
+  start = each("", "./")
+  end = each("", "/")
+  expect parse_folder("{start}{"é".repeat(200)}{end}").size == 401
+  expect parse_folder("{start}{"é".repeat(200)}a{end}") fails InvalidPath { .. }
+}
