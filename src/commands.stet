@@ -2,6 +2,7 @@
 import shlex
 import time
 import ./clues { Relation, Tolerance, usual_nearness, usual_tolerance }
+import ./files { Folder }
 import ./naming { Pause, Prefix }
 import ./refusal { Refusal }
 import ./stamps { second }
@@ -19,30 +20,30 @@ pub type Request =
   | forget(Int)
   | clues
   | clocks
-  | name(Prefix, Pause)
+  | name(Prefix, Pause, Folder?)
   | preview(part: Int?)
   | confirm
 
 // A reply to the first question that the server asked.
 pub type Answer = same | same_as(picture: Text) | near(Tolerance) | before | after | skip
 
-table Verb | arguments: Str   | purpose: Str {
-  listing  | ""               | "then a line of CAMERA TIME PATH for each file, and END"
-  same     | "[A B [WITHIN]]" | "A and B show the same moment, within 1s or as given"
-  near     | "[A B] [WITHIN]" | "A and B are too close to call, within 2m or as given"
-  before   | "[A B]"          | "A was taken before B"
-  after    | "[A B]"          | "A was taken after B"
-  ask      | ""               | "show the best questions"
-  skip     | ""               | "never ask about the first question's pictures, or a search's scene"
-  find     | "A"              | "show where each other camera could have A's moment"
-  forget   | "NUMBER"         | "take a clue back"
-  clues    | ""               | "show the clues so far"
-  clocks   | ""               | "show how wrong each clock may be"
-  name     | "PREFIX [PAUSE]" | "preview names, with a new part after 20m or as given"
-  preview  | "[PART]"         | "show every picture's new name"
-  confirm  | ""               | "get the rename list and its reverse"
-  help     | ""               | "show this"
-  quit     | ""               | "end the session"
+table Verb | arguments: Str                 | purpose: Str {
+  listing  | ""                             | "then a line of CAMERA TIME PATH for each file, and END"
+  same     | "[A B [WITHIN]]"               | "A and B show the same moment, within 1s or as given"
+  near     | "[A B] [WITHIN]"               | "A and B are too close to call, within 2m or as given"
+  before   | "[A B]"                        | "A was taken before B"
+  after    | "[A B]"                        | "A was taken after B"
+  ask      | ""                             | "show the best questions"
+  skip     | ""                             | "never ask about the first question's pictures, or a search's scene"
+  find     | "A"                            | "show where each other camera could have A's moment"
+  forget   | "NUMBER"                       | "take a clue back"
+  clues    | ""                             | "show the clues so far"
+  clocks   | ""                             | "show how wrong each clock may be"
+  name     | "PREFIX [PAUSE] [INTO FOLDER]" | "preview names, with a new part after 20m or as given; INTO gathers the files"
+  preview  | "[PART]"                       | "show every picture's new name"
+  confirm  | ""                             | "get the rename list and its reverse"
+  help     | ""                             | "show this"
+  quit     | ""                             | "end the session"
 }
 
 fn Verb.usage(self) -> Text { "{@name.upper_ascii()} {@arguments}".trim() }
@@ -61,7 +62,7 @@ pub fn help() -> List<Text> {
   lines
 }
 
-fn help_line(usage: Str, purpose: Str) -> Text { "help {usage.pad_end(22)}{purpose}" }
+fn help_line(usage: Str, purpose: Str) -> Text { "help {usage.pad_end(20)}  {purpose}" }
 
 pub fn parse(line: [u8]) -> Command fails Refusal {
   unknown = Refusal { code: :unknown, message: "that isn't a command; try HELP" }
@@ -101,8 +102,12 @@ fn parse_request(verb: Verb, arguments: [Text]) -> Request? {
     (:forget, [number]) => :forget(try number.to_int())
     (:clues, []) => :clues
     (:clocks, []) => :clocks
-    (:name, [prefix]) => :name(parse_prefix(prefix), usual_pause)
-    (:name, [prefix, pause]) => :name(parse_prefix(prefix), try Pause.of(try parse_length(pause)))
+    (:name, [prefix]) => :name(parse_prefix(prefix), usual_pause, none)
+    (:name, [prefix, pause]) => :name(parse_prefix(prefix), try parse_pause(pause), none)
+    (:name, [prefix, into, folder]) if is_into(into) =>
+      :name(parse_prefix(prefix), usual_pause, parse_folder(folder))
+    (:name, [prefix, pause, into, folder]) if is_into(into) =>
+      :name(parse_prefix(prefix), try parse_pause(pause), parse_folder(folder))
     (:confirm, []) => :confirm
     (:preview, []) => :preview(none)
     (:preview, [part]) => :preview(try part.to_int())
@@ -113,6 +118,16 @@ fn parse_request(verb: Verb, arguments: [Text]) -> Request? {
 fn parse_prefix(text: Str) -> Prefix {
   Prefix.of(text) else fail Refusal { code: :usage, message: naming.prefix_rule }
 }
+
+fn is_into(word: Str) -> Bool { word.equals_no_case_ascii("INTO") }
+
+fn parse_folder(text: Str) -> Folder {
+  files.parse_folder(text) catch e {
+    fail Refusal { code: :usage, message: "the folder {e.reason}" }
+  }
+}
+
+fn parse_pause(text: Str) -> Pause? { Pause.of(try parse_length(text)) }
 
 fn parse_tolerance(text: Str) -> Tolerance? { Tolerance.of(try parse_length(text)) }
 

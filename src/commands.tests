@@ -33,7 +33,16 @@ test "no line causes a panic" (verb: Verb, rest: List<u8>) {
 }
 
 test "NAME needs a usable prefix and a positive pause" {
-  expect parse("NAME 'Ann & Bo'") == :on_listing(:name("Ann & Bo", 1200 * second))
-  expect parse("NAME w 1h") == :on_listing(:name("w", 3600 * second))
+  expect parse("NAME 'Ann & Bo'") == :on_listing(:name("Ann & Bo", 1200 * second, none))
+  expect parse("NAME w 1h") == :on_listing(:name("w", 3600 * second, none))
   expect parse(each("NAME", "NAME a/b", "NAME w 0s", "NAME w 5")) fails Refusal { code: :usage, .. }
+}
+
+test "INTO and a folder come last, and INTO can still be a prefix or a folder" {
+  expect parse("NAME w Into 4h") == :on_listing(:name("w", 1200 * second, "4h/"))
+  expect parse("NAME into 1h INTO into") == :on_listing(:name("into", 3600 * second, "into/"))
+  expect parse("NAME INTO") == :on_listing(:name("INTO", 1200 * second, none))
+
+  wrong = each("NAME INTO a", "NAME w IN a", "NAME w 1h IN a", "NAME w 1h INTO", "NAME w 0s INTO a")
+  expect parse(wrong) fails Refusal { code: :usage, .. }
 }

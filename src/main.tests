@@ -40,11 +40,11 @@ test "the server greets, helps and says goodbye" with scenarios {
   })
 }
 
-test "HELP shows NEAR, FIND and the answer to a search" with scenarios {
+test "HELP shows NEAR, FIND, the answer to a search and INTO" with scenarios {
   with_server(() => {
     connect("a")
     reply = send("a", "HELP\n")
-    for form in ["NEAR [A B] [WITHIN]", "FIND A", "SAME B"] {
+    for form in ["NEAR [A B] [WITHIN]", "FIND A", "SAME B", "NAME PREFIX [PAUSE] [INTO FOLDER]"] {
       expect reply.contains("help {form}  ")
     }
   })

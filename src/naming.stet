@@ -2,7 +2,7 @@
 import shlex
 import ./clues { Clue }
 import ./evidence { Evidence }
-import ./files { File, key }
+import ./files { File, Folder, key }
 import ./listing { Listing }
 import ./refusal { Refusal }
 import ./renames { overwrites_nothing, planned }
@@ -19,7 +19,10 @@ pub type Pause = Int where it > 0
 // A picture's place in the sequence. Parts are numbered from 1.
 pub data Slot { picture: Size, time: Int, part: Int, base: Text }
 
-pub type Plan { pub readonly slots: List<Slot> }
+pub type Plan {
+  pub readonly slots: List<Slot>,
+  pub readonly folder: Folder?,  // where the renamed files go, or none if each stays in its own
+}
   // Different pictures never share a base name.
   claim every j in 0..@slots.size {
     every i in 0..j { @slots[i].base != @slots[j].base }
@@ -38,7 +41,9 @@ fn is_prefix(text: Str) -> Bool {
 
 // A base name is PREFIX-PART-NUMBER. The numbers run on through the parts, and have equal widths,
 // so that the names sort in the order that the pictures were taken.
-pub fn Plan.new(known: Evidence, prefix: Prefix, pause: Pause) -> Plan fails Refusal {
+pub fn Plan.new(known: Evidence, prefix: Prefix, pause: Pause, folder: Folder? = none) -> Plan
+    fails Refusal {
+  claim if succeeds { result.folder == folder }
   claim if succeeds {
     is_chronological(known, result.slots.map(slot => slot.picture))
   }
@@ -69,7 +74,7 @@ pub fn Plan.new(known: Evidence, prefix: Prefix, pause: Pause) -> Plan fails Ref
   listed = known.listing.value
   if find_taken(listed, slots) is some(path) { fail taken(path) }
 
-  plan = Plan { slots }
+  plan = Plan { slots, folder }
   if renames.find_overwrite(listed, renames.forward(listed, plan)) is some(rename) {
     fail taken(rename.to.path())
   }

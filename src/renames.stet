@@ -1,26 +1,26 @@
 // The list of renames that carries out a plan, and the list that undoes it.
 part proofs/renames
 
-import ./files { File, key }
+import ./files { File, Folder, key }
 import ./listing { Listing, Picture, files_in }
 import ./naming { Plan, Slot, has_each_once }
 
 pub data Rename { from: File, to: File }
 
-// Only the stem changes, so each file keeps its folder and its extensions.
+// Each file keeps its extensions, and its folder too unless the plan has one for them all.
 pub fn forward(listed: Listing, plan: Plan) -> List<Rename> {
   proved require has_each_once(listed, plan.slots.map(slot => slot.picture))
 
   // Each of a picture's files gets that picture's base name, and nothing else is renamed.
   claim every slot in plan.slots {
     every file in listed.pictures[slot.picture].files {
-      result.any(rename => rename.from == file and gives(rename, slot.base))
+      result.any(rename => rename.from == file and gives(rename, plan.folder, slot.base))
     }
   }
 
   claim every rename in result {
     any slot in plan.slots {
-      listed.pictures[slot.picture].files.has(rename.from) and gives(rename, slot.base)
+      listed.pictures[slot.picture].files.has(rename.from) and gives(rename, plan.folder, slot.base)
     }
   }
 
@@ -33,18 +33,18 @@ pub fn forward(listed: Listing, plan: Plan) -> List<Rename> {
 
   plan.slots.flat_map(slot => listed.pictures[slot.picture].files.map(from => Rename {
     from,
-    to: File { ..from, stem: slot.base },
+    to: File { ..from, folder: plan.folder else from.folder, stem: slot.base },
   }))
 }
 
 pub spec fn planned(listed: Listing, plan: Plan) -> [Rename] {
-  plan.slots.flat_map(slot => renames_of(listed, slot))
+  plan.slots.flat_map(slot => renames_of(listed, plan.folder, slot))
 }
 
-spec fn renames_of(listed: Listing, slot: Slot) -> [Rename] {
+spec fn renames_of(listed: Listing, folder: Folder?, slot: Slot) -> [Rename] {
   files_of(listed, slot.picture).map(from => Rename {
     from,
-    to: File { folder: from.folder, stem: slot.base, suffix: from.suffix },
+    to: File { folder: folder else from.folder, stem: slot.base, suffix: from.suffix },
   })
 }
 
@@ -52,8 +52,8 @@ spec fn files_of(listed: Listing, picture: Int) -> [File] {
   if 0 <= picture < listed.pictures.size { listed.pictures[picture].files } else { [] }
 }
 
-spec fn gives(rename: Rename, base: Str) -> Bool {
-  rename.to.folder == rename.from.folder
+spec fn gives(rename: Rename, folder: Folder?, base: Str) -> Bool {
+  rename.to.folder == (folder else rename.from.folder)
     and rename.to.stem == base
     and rename.to.suffix == rename.from.suffix
 }

@@ -114,6 +114,11 @@ pub fn plan_totals(plan: Plan) -> Text {
   "{pictures(plan.slots.size)} in {plan.part_count().with_noun("part", "parts")}"
 }
 
+// The line that comes before a plan's names, if it gathers the files in one folder.
+pub fn destination(plan: Plan) -> List<Text> {
+  if plan.folder is some(folder) { ["folder {shlex.quote(folder)}"] } else { [] }
+}
+
 // Each part, with the pictures on either side of its pauses.
 pub fn outline(listed: Listing, plan: Plan) -> List<Text> {
   claim every line in result {

@@ -4,6 +4,7 @@ import ./clocks
 import ./clues { Relation, usual_tolerance }
 import ./commands { Answer, Request }
 import ./evidence { Evidence }
+import ./files { Folder }
 import ./listing { Listing }
 import ./naming { Pause, Plan, Prefix, is_chronological }
 import ./questions { Question, Search, Survey }
@@ -72,18 +73,28 @@ pub fn Session.run(edit self, request: Request) -> Text fails Refusal {
     }
   }
 
-  // The session holds the names that NAME last showed, until the clues change.
+  // The session holds the names and the folder that NAME last showed, until the clues change.
   claim if succeeds {
     match request {
-      :name(_, _) => @plan is some(plan)
-        and has_lines(result, replies.outline(@listing(), plan.value) + [replies.doubt(@survey())])
+      :name(_, _, folder) => @plan is some(plan)
+        and plan.value.folder == folder
+        and has_lines(
+          result,
+          replies.destination(plan.value)
+            + replies.outline(@listing(), plan.value)
+            + [replies.doubt(@survey())],
+        )
       else => if @evidence.clues == had { identical(@plan, old @plan) } else { @plan is none }
     }
   }
 
   // PREVIEW shows those names, and CONFIRM gives them whenever there are any.
   claim if succeeds and request is :preview(part) {
-    @plan is some(plan) and has_lines(result, replies.preview(@listing(), plan.value, part))
+    @plan is some(plan)
+      and has_lines(
+        result,
+        replies.destination(plan.value) + replies.preview(@listing(), plan.value, part),
+      )
   }
 
   claim if request is :confirm { succeeds == (old @plan is not none) }
@@ -119,7 +130,7 @@ pub fn Session.run(edit self, request: Request) -> Text fails Refusal {
       @evidence.clues.size.with_noun("clue", "clues"),
     )
     :clocks => replies.ok(clocks.describe(@evidence), "each range is certain if the clues are true")
-    :name(prefix, pause) => @name(prefix, pause)
+    :name(prefix, pause, folder) => @name(prefix, pause, folder)
     :preview(part) => @preview(part)
     :confirm => @confirm()
   }
@@ -193,9 +204,9 @@ fn Session.forget(edit self, number: Int) -> Text fails Refusal {
   replies.ok(@progress(), "clue {number} forgotten")
 }
 
-fn Session.name(edit self, prefix: Prefix, pause: Pause) -> Text fails Refusal {
-  plan = Plan(@evidence, prefix, pause)
-  lines = replies.outline(@listing(), plan) + [replies.doubt(@survey())]
+fn Session.name(edit self, prefix: Prefix, pause: Pause, folder: Folder?) -> Text fails Refusal {
+  plan = Plan(@evidence, prefix, pause, folder)
+  lines = replies.destination(plan) + replies.outline(@listing(), plan) + [replies.doubt(@survey())]
   reply = replies.ok(lines, "{replies.plan_totals(plan)}; PREVIEW shows them all, CONFIRM accepts")
   @plan = Frozen.of(plan)
   reply
@@ -212,7 +223,8 @@ fn Session.preview(self, part: Int?) -> Text fails Refusal {
     fail Refusal { code: :usage, message: "there's no part {number}" }
   }
 
-  replies.ok(replies.preview(@listing(), plan, part), replies.plan_totals(plan))
+  lines = replies.destination(plan) + replies.preview(@listing(), plan, part)
+  replies.ok(lines, replies.plan_totals(plan))
 }
 
 // The session carries on, so a client that lost the lists can ask again.

@@ -614,3 +614,83 @@ test "SKIP takes a search's own camera for 10 seconds each way, and keeps naming
   expect session.skipped == Set.of([1, 2, 3, 4, 5])
   expect session.say("CONFIRM").ends_with("OK 8 files to rename\n")
 }
+
+fn scattered() -> Session {
+  Session(listing_of([
+    "r5 14:00:00 r5/IMG_1.CR3",
+    "r5 - r5/IMG_1.xmp",
+    "r5 14:00:00 jpg/IMG_1.JPG",
+    "r5 17:00:00 r5/IMG_2.CR3",
+    "r5 - r5/IMG_2.CR3.pp3",
+    "z6 14:02:00 z6/DSC_1.NEF",
+    "- - z6/notes.txt",
+  ]))
+}
+
+const gathered_in_all = """
+  rename r5/IMG_1.CR3 all/w-01-0001.CR3
+  rename jpg/IMG_1.JPG all/w-01-0001.JPG
+  rename r5/IMG_1.xmp all/w-01-0001.xmp
+  rename z6/DSC_1.NEF all/w-01-0002.NEF
+  rename r5/IMG_2.CR3 all/w-02-0003.CR3
+  rename r5/IMG_2.CR3.pp3 all/w-02-0003.CR3.pp3
+  reverse all/w-02-0003.CR3.pp3 r5/IMG_2.CR3.pp3
+  reverse all/w-02-0003.CR3 r5/IMG_2.CR3
+  reverse all/w-01-0002.NEF z6/DSC_1.NEF
+  reverse all/w-01-0001.xmp r5/IMG_1.xmp
+  reverse all/w-01-0001.JPG jpg/IMG_1.JPG
+  reverse all/w-01-0001.CR3 r5/IMG_1.CR3
+  OK 6 files to rename
+
+  """
+
+test "INTO adds a line to NAME and PREVIEW, and gathers every picture's files" {
+  var session = scattered(), plain = scattered()
+  expect session.say("NAME w INTO all") == "folder all/\n" + plain.say("NAME w")
+  for line in ["PREVIEW", "PREVIEW 2"] {
+    expect session.say(line) == "folder all/\n" + plain.say(line)
+  }
+
+  expect session.say("PREVIEW 3") == "ERR usage there's no part 3\n"
+  expect session.say("CONFIRM") == gathered_in_all
+}
+
+test "INTO may follow a pause, and its folder is quoted like any path" {
+  var session = scattered()
+  reply = session.say("name w 4h into './the day/all/'")
+  expect reply.starts_with("folder 'the day/all/'\n") and fields(reply, "part").size == 1
+  expect session.lines("CONFIRM", "rename").has("rename r5/IMG_2.CR3 'the day/all/w-01-0003.CR3'")
+
+  _ = session.say("NAME w INTO /photos/2026.06.13")
+  expect session.lines("CONFIRM", "rename")
+    .has("rename z6/DSC_1.NEF /photos/2026.06.13/w-01-0002.NEF")
+}
+
+test "the folder may hold listed files, and a NAME without INTO drops it" {
+  var session = scattered()
+  _ = session.say("NAME w INTO r5")
+  gathered = session.lines("CONFIRM", "rename")
+  expect gathered.has("rename r5/IMG_1.CR3 r5/w-01-0001.CR3")
+  expect gathered.has("rename z6/DSC_1.NEF r5/w-01-0002.NEF")
+
+  for line in ["NAME w", "PREVIEW"] { expect session.say(line).starts_with("part 1 ") }
+  expect session.lines("CONFIRM", "rename").has("rename z6/DSC_1.NEF z6/w-01-0002.NEF")
+}
+
+test "a folder that's missing or breaks the rules is refused, and the last one stays" {
+  var session = scattered()
+  _ = session.say("NAME w INTO all")
+  for folder in ["", "''", ".", "../all", "all//", `'a\b'`, "a b", "all 4h", `$'a\nOK'`] {
+    expect session.say("NAME w INTO {folder}").starts_with("ERR usage ")
+  }
+
+  expect session.say("CONFIRM") == gathered_in_all
+}
+
+test "after a change to the clues, the files are gathered in their new order" {
+  var session = scattered()
+  for line in ["NAME w INTO all", "BEFORE DSC_1 IMG_1"] { _ = session.say(line) }
+  expect session.say("CONFIRM").starts_with("ERR state")
+  _ = session.say("NAME w INTO all")
+  expect session.say("CONFIRM").starts_with("rename z6/DSC_1.NEF all/w-01-0001.NEF\n")
+}

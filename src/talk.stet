@@ -72,7 +72,7 @@ fn serve_request(edit connection: Connection, edit session: Session?) -> Bool {
     }
     :on_listing(request) => {
       current = session else fail Refusal { code: :state, message: "send a LISTING first" }
-      if request is :name(_, _) | :preview(_) | :confirm {
+      if request is :name(_, _, _) | :preview(_) | :confirm {
         connection.reserve_memory(current.file_count() * working_memory_per_file)
       }
 

@@ -21,7 +21,7 @@ proof fn renames_each_file_once(listed: Listing, plan: Plan) {
   prove every file: File {
     sources.count_of(file) == files_in(listed.pictures, []).count_of(file)
   } by {
-    counts_sources(listed, plan.slots, file)
+    counts_sources(listed, plan.folder, plan.slots, file)
     listing.counts_files(listed.pictures, file)
     permutation_sum(order, all, n => files_of(listed, n).count_of(file))
     prove plan.slots.sum(slot => files_of(listed, slot.picture).count_of(file))
@@ -42,13 +42,17 @@ proof fn counts_once(numbers: [Int], n: Int) {
   claim numbers.count_of(n) == Int(numbers.has(n))
 }
 
-proof fn counts_sources(listed: Listing, slots: [Slot], file: File) {
-  claim slots.flat_map(slot => renames_of(listed, slot)).map(rename => rename.from).count_of(file)
+proof fn counts_sources(listed: Listing, folder: Folder?, slots: [Slot], file: File) {
+  claim slots
+      .flat_map(slot => renames_of(listed, folder, slot))
+      .map(rename => rename.from)
+      .count_of(file)
     == slots.sum(slot => files_of(listed, slot.picture).count_of(file))
 
   if slots.last() is some(last) {
-    counts_sources(listed, slots[..slots.size - 1], file)
-    prove renames_of(listed, last).map(rename => rename.from) == files_of(listed, last.picture)
+    counts_sources(listed, folder, slots[..slots.size - 1], file)
+    prove renames_of(listed, folder, last).map(rename => rename.from)
+      == files_of(listed, last.picture)
   }
 }
 
