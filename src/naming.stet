@@ -5,7 +5,7 @@ import ./evidence { Evidence }
 import ./files { File, Folder, key }
 import ./listing { Listing }
 import ./refusal { Refusal }
-import ./renames { overwrites_nothing, planned }
+import ./renames { Rename, overwrites_nothing, planned }
 
 const max_prefix_size = 64
 const reserved_in_names = ascii_set("./\\:*?\"<>|")
@@ -73,11 +73,16 @@ pub fn Plan.new(known: Evidence, prefix: Prefix, pause: Pause, folder: Folder? =
 
   listed = known.listing.value
   if find_taken(listed, slots) is some(path) { fail taken(path) }
+  if folder is some(wanted) and find_file_in_the_way(listed, wanted) is some(path) {
+    fail Refusal {
+      code: :taken,
+      message: "{shlex.quote(path)} is a listed file; choose another folder",
+    }
+  }
 
   plan = Plan { slots, folder }
-  if renames.find_overwrite(listed, renames.forward(listed, plan)) is some(rename) {
-    fail taken(rename.to.path())
-  }
+  forward = renames.forward(listed, plan)
+  if renames.find_overwrite(listed, forward) is some(rename) { fail clash(rename, forward) }
 
   plan
 }
@@ -86,6 +91,20 @@ fn taken(path: Str) -> Refusal {
   Refusal {
     code: :taken,
     message: "{shlex.quote(path)} already has one of these names; choose another prefix",
+  }
+}
+
+// A picture may have files with one extension in different folders, such as a backup copy. They
+// can't be gathered under any prefix, so that refusal shows both.
+fn clash(rename: Rename, all: [Rename]) -> Refusal {
+  target = key(rename.to.path())
+  twin = all.first_where(other => other != rename and key(other.to.path()) == target)
+    else return taken(rename.to.path())
+
+  both = "{shlex.quote(twin.from.path())} and {shlex.quote(rename.from.path())}"
+  Refusal {
+    code: :taken,
+    message: "{both} would have one path in that folder; leave out INTO, or list only one of them",
   }
 }
 
@@ -179,6 +198,16 @@ fn find_base_in(file: File, bases: Set<Text>) -> Text? {
   for name in file.folder.split('/') {
     end += name.size + 1
     if name.has('-') and bases.has(key(name.cut('.').0)) { return file.folder[..end] }
+  }
+
+  none
+}
+
+// A folder can't be made if a listed file has its path, or that of a folder that it's in.
+fn find_file_in_the_way(listed: Listing, folder: Folder) -> Text? {
+  paths = listed.path_keys()
+  for end, byte in folder.bytes {
+    if byte == '/' and paths.has(key(folder[..end])) { return folder[..end] }
   }
 
   none

@@ -694,3 +694,65 @@ test "after a change to the clues, the files are gathered in their new order" {
   _ = session.say("NAME w INTO all")
   expect session.say("CONFIRM").starts_with("rename z6/DSC_1.NEF all/w-01-0001.NEF\n")
 }
+
+test "two files of a picture that would have one path can't be gathered, and the last names stay" {
+  (first, other) = each(("a/x.CR3", "b/x.CR3"), ("a/x.JPG", "b/X.jpg"), ("a/x.xmp", "b/x.xmp"))
+  var session =
+    Session(listing_of(["r5 10:00:00 a/x.DNG", "r5 10:00:00 {first}", "r5 10:00:00 {other}"]))
+  _ = session.say("NAME v")
+  confirmed = session.say("CONFIRM")
+  expect confirmed.ends_with("OK 3 files to rename\n")
+  expect session.say("NAME w INTO {each("all", "a")}")
+    == "ERR taken {first} and {other}"
+      + " would have one path in that folder; leave out INTO, or list only one of them\n"
+  expect session.say("CONFIRM") == confirmed
+}
+
+test "a listed file can't be the folder, or one that it's in" {
+  var session = scattered()
+  (folder, file) = each(("z6/notes.txt", "z6/notes.txt"), ("./R5/img_1.cr3/a/", "R5/img_1.cr3"))
+  expect session.say("NAME w INTO {folder}")
+    == "ERR taken {file} is a listed file; choose another folder\n"
+
+  for free in ["z6/notes", "notes.txt", "z6/notes.txt.d", "/z6/notes.txt", "w-01-0001.CR3"] {
+    expect session.say("NAME w INTO {free}").starts_with("folder {free}/\n")
+  }
+}
+
+test "a new name that's in use in the folder is refused" {
+  other = each("- - all/w-01-0001.JPG", "- - ALL/w-01-0001.xmp", "- - all/w-01-0001.JPG/b.txt")
+  var session = Session(listing_of(["r5 10:00:00 r5/a.JPG", other]))
+  expect session.say("NAME w INTO all").ends_with("choose another prefix\n")
+  expect session.say("NAME v INTO all").starts_with("folder all/\n")
+}
+
+test "a crowded listing is gathered under its usual names, unless two of them are alike" (
+  seed: u64,
+) {
+  var rng = random.new(seed)
+  for _ in 0..20 {
+    lines = crowded.draw(edit rng)
+    var session = Session(Listing(crowded.entries_from(lines), []) catch _ { continue })
+    named = session.say("NAME w")
+    usual = session.say("CONFIRM")
+
+    folder = ["all/", "x/", "it's/", "/y/z/"][rng.below(4)]
+    var expected = fields(usual, "rename")
+    for edit pair in expected { pair[1] = folder + (pair[1].cut_last('/').1 else pair[1]) }
+
+    reply = session.say("NAME w INTO {shlex.quote(folder)}")
+    confirmed = session.say("CONFIRM")
+    if Set.of(expected.map(pair => pair[1].lower_ascii())).size < expected.size {
+      expect reply.starts_with("ERR taken") and confirmed == usual
+      continue
+    }
+
+    expect reply == "folder {shlex.quote(folder)}\n{named}"
+    expect fields(confirmed, "rename") == expected
+
+    original = Map.of(lines, line => (line.path().lower_ascii(), (line.path(), line.path())))
+    var disk = copy original
+    for keyword in ["rename", "reverse"] { carry_out(edit disk, fields(confirmed, keyword)) }
+    expect disk == original
+  }
+}
