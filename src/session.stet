@@ -1,5 +1,6 @@
 // What a session knows once it has a listing, and how each request changes that. Nothing here waits
 // or touches the network.
+import shlex
 import ./clocks
 import ./clues { Relation, usual_tolerance }
 import ./commands { Answer, Request }
@@ -37,6 +38,11 @@ pub fn Session.new(take listed: Listing) -> Session { Session { evidence: Eviden
 fn Session.listing(self) -> read Listing { @evidence.listing.value }
 
 pub fn Session.file_count(self) -> Int { @listing().file_count() }
+
+// How many bytes INTO's folder takes up in each line of the rename list and its reverse.
+pub fn Session.folder_size(self) -> Int {
+  if @plan?.folder is some(folder) { shlex.quote(folder).size } else { 0 }
+}
 
 fn Session.survey(self) -> Survey { questions.survey(@evidence, @skipped) }
 

@@ -659,6 +659,7 @@ test "INTO may follow a pause, and its folder is quoted like any path" {
   var session = scattered()
   reply = session.say("name w 4h into './the day/all/'")
   expect reply.starts_with("folder 'the day/all/'\n") and fields(reply, "part").size == 1
+  expect session.folder_size() == "'the day/all/'".size and scattered().folder_size() == 0
   expect session.lines("CONFIRM", "rename").has("rename r5/IMG_2.CR3 'the day/all/w-01-0003.CR3'")
 
   _ = session.say("NAME w INTO /photos/2026.06.13")

@@ -16,6 +16,9 @@ const max_listing_size = 8 << 20
 // About what it takes to sort out a listing, or to build a reply that names every file.
 const working_memory_per_file = 8192
 
+// INTO's folder is in two lines for each file, and each is held about three times as it's sent.
+const folder_copies_per_file = 6
+
 // The next clue may take a long search, and hanging up would lose the others.
 const idle_timeout_with_listing = 12h
 
@@ -73,7 +76,8 @@ fn serve_request(edit connection: Connection, edit session: Session?) -> Bool {
     :on_listing(request) => {
       current = session else fail Refusal { code: :state, message: "send a LISTING first" }
       if request is :name(_, _, _) | :preview(_) | :confirm {
-        connection.reserve_memory(current.file_count() * working_memory_per_file)
+        per_file = working_memory_per_file + folder_copies_per_file * current.folder_size()
+        connection.reserve_memory(current.file_count() * per_file)
       }
 
       (changed, reply) =
