@@ -183,6 +183,28 @@ def rename_on_a_changed_disk():
             assert files_in(folder) == {path: path for path in on_disk}, f"{folder} was changed"
 
 
+def gather_real_files():
+    """Moves a wedding into one folder and back. Nothing moves until she has made the folder."""
+    lines, truth = shoot_wedding(random.Random(4))
+    folder, into = Path("gathered"), "-the day/Zoë's $(all)"
+    make_files(folder, truth)
+
+    session = Session()
+    session.send(listing(lines))
+    session.send("NAME w")
+    usual = [shlex.split(pair) for pair in picked("rename", session.send("CONFIRM"))]
+    assert shlex.split(session.send(f"NAME w INTO {shlex.quote(into)}")[0]) == ["folder", f"{into}/"]
+    reply = session.send("CONFIRM")
+    assert not move(folder, "rename", reply)
+    assert files_in(folder) == {path: path for path in truth}
+
+    (folder / into).mkdir(parents=True)
+    assert move(folder, "rename", reply)
+    assert files_in(folder) == {f"{into}/{Path(new).name}": old for old, new in usual}
+    assert move(folder, "reverse", reply)
+    assert files_in(folder) == {path: path for path in truth}
+
+
 def timed(session, request, expected="OK"):
     start = time.monotonic()
     reply = session.send(request, expected)
@@ -213,6 +235,17 @@ def most_notes():
     session = Session()
     assert picked("note", timed(session, listing(lines)))[20:] == [f"and {50_000 - 32 - 20} more"]
     timed(session, "NAME w")
+    assert len(timed(session, "CONFIRM")) == 100_001
+
+
+def largest_folder():
+    """Has the most files, and the longest extensions, prefix and folder, all of them quotes."""
+    quotes = "'" * 400
+    session = Session()
+    timed(session, listing(f"c {stamp(i)} {i:05}{quotes[:108]}.{quotes[:31]}" for i in range(50_000)))
+    timed(session, f'NAME w INTO "{quotes}a"', "ERR usage")
+    timed(session, f'NAME "{quotes[:64]}" 1us INTO "{quotes}/"')
+    assert shlex.split(timed(session, "PREVIEW")[0]) == ["folder", f"{quotes}/"]
     assert len(timed(session, "CONFIRM")) == 100_001
 
 
@@ -248,11 +281,13 @@ def main():
         assert server.stdout.readline().startswith(b"listening")
         with ThreadPoolExecutor() as pool:
             sessions = [rename_real_files, search_for_shared_moments, rename_on_a_changed_disk]
-            sessions += [largest_listing, largest_searches, most_clues]
+            sessions += [gather_real_files, largest_listing, largest_searches, most_clues]
             clients = [pool.submit(f) for f in sessions]
         for client in clients:
             client.result()
-        most_notes()  # This runs alone, since it needs as much memory as the largest listing.
+        # These run alone, since each needs at least as much memory as the largest listing.
+        most_notes()
+        largest_folder()
         server.terminate()
         assert server.wait(20) == 0
     finally:
