@@ -39,11 +39,13 @@ fn is_prefix(text: Str) -> Bool {
     and text.trim() == text
 }
 
-// A base name is PREFIX-PART-NUMBER. The numbers run on through the parts, and have equal widths,
-// so that the names sort in the order that the pictures were taken.
 pub fn Plan.new(known: Evidence, prefix: Prefix, pause: Pause, folder: Folder? = none) -> Plan
     fails Refusal {
-  claim if succeeds { result.folder == folder }
+  // The folder has no effect on any part, number or base name.
+  claim if succeeds {
+    result.folder == folder and result.slots == slots_for(known, prefix, pause)
+  }
+
   claim if succeeds {
     is_chronological(known, result.slots.map(slot => slot.picture))
   }
@@ -59,18 +61,7 @@ pub fn Plan.new(known: Evidence, prefix: Prefix, pause: Pause, folder: Folder? =
     }
   }
 
-  order = chronological(known)
-  times = order.map(picture => known.time_of(picture))
-  parts = divide(times, pause)
-  part_width = max("{parts[parts.size - 1]}".size, 2)
-  number_width = max("{order.size}".size, 4)
-  slots = List.filled_by(order.size, i => Slot {
-    picture: order[i],
-    time: times[i],
-    part: parts[i],
-    base: numbered("{prefix}-{parts[i].zero_pad(part_width)}", i + 1, number_width),
-  })
-
+  slots = slots_for(known, prefix, pause)
   listed = known.listing.value
   if find_taken(listed, slots) is some(path) { fail taken(path) }
   if folder is some(wanted) and find_file_in_the_way(listed, wanted) is some(path) {
@@ -85,6 +76,22 @@ pub fn Plan.new(known: Evidence, prefix: Prefix, pause: Pause, folder: Folder? =
   if renames.find_overwrite(listed, forward) is some(rename) { fail clash(rename, forward) }
 
   plan
+}
+
+// A base name is PREFIX-PART-NUMBER. The numbers run on through the parts, and have equal widths,
+// so that the names sort in the order that the pictures were taken.
+fn slots_for(known: Evidence, prefix: Prefix, pause: Pause) -> List<Slot> {
+  order = chronological(known)
+  times = order.map(picture => known.time_of(picture))
+  parts = divide(times, pause)
+  part_width = max("{parts[parts.size - 1]}".size, 2)
+  number_width = max("{order.size}".size, 4)
+  List.filled_by(order.size, i => Slot {
+    picture: order[i],
+    time: times[i],
+    part: parts[i],
+    base: numbered("{prefix}-{parts[i].zero_pad(part_width)}", i + 1, number_width),
+  })
 }
 
 fn taken(path: Str) -> Refusal {
