@@ -73,6 +73,23 @@ This undoes it, even if it stopped partway. It then complains of the files that 
 
     sed -n 's/^reverse /mv -n -- /p' reply.txt | sh
 
+## Gathering the files in one folder
+Each file stays in its own folder, unless NAME ends with `INTO FOLDER`. The names are the same, but the rename list then moves each picture's files straight into FOLDER, and the reverse list moves them back. The replies to NAME and PREVIEW begin with a `folder` line.
+
+    > NAME wedding INTO day/all
+    folder day/all/
+    part 1 has 4 pictures over 5m0s
+    ...
+    > CONFIRM
+    rename r5/IMG_1.CR3 day/all/wedding-01-0001.CR3
+    rename r5/IMG_1.xmp day/all/wedding-01-0001.xmp
+    rename z6/DSC_1.NEF day/all/wedding-01-0002.NEF
+    ...
+
+**Make the folder yourself before you rename,** as with `mkdir -p day/all`. It may be one that some of your files are already in. A file that keeps its name stays where it is. Each NAME replaces the last, so give INTO each time.
+
+FOLDER is one word, follows the rules in NOTES.md for a listed path, and may end in `/`. NAME gets `ERR taken` if a listed file is in the folder's way, or if two of a picture's files would get one path, as card/IMG_1.JPG and backup/IMG_1.JPG would. For such a picture, leave out INTO, or connect again and list only one of the two.
+
 ## The protocol
 A request is a line of UTF-8, with words quoted as in a shell. Each line of a reply begins with a keyword, and the last begins with `OK` or `ERR CODE`. A refused request changes nothing. The codes are `unknown`, `usage`, `state`, `limit`, `listing`, `picture`, `clue`, `conflict`, `taken` and `closing`.
 
@@ -88,7 +105,7 @@ A request is a line of UTF-8, with words quoted as in a shell. Each line of a re
 | `FIND A` | Shows where to look in each other camera for A's moment |
 | `CLUES`, `FORGET NUMBER` | Shows the clues as commands that could be sent again, or takes one back |
 | `CLOCKS` | Shows each clock's possible error. `+` means ahead |
-| `NAME PREFIX [PAUSE]` | Enters naming mode, and outlines the parts. A pause of 20m, or as given, starts a part |
+| `NAME PREFIX [PAUSE] [INTO FOLDER]` | Enters naming mode, and outlines the parts. A pause of 20m, or as given, starts a part. INTO gathers the renamed files in FOLDER |
 | `PREVIEW [PART]` | Shows each picture's new name, corrected time and files |
 | `CONFIRM` | Returns the rename list and its reverse. After a change to the clues, use `NAME` again first |
 | `HELP`, `QUIT` | |
@@ -111,7 +128,7 @@ A camera's pictures with one stamp go by frame number, which is the stem's last 
 
 A stuck clock leaves only the frame numbers, which can't show whether the counter rolled over: IMG_0001 to IMG_9500 with one stamp are named from IMG_1000, with IMG_0001 to IMG_0999 last. If more than 200 of a camera's pictures have one stamp, a `note` in the reply to the listing says that their order is a guess. With 200 or fewer, there's no such note.
 
-A session takes up to 50,000 files in 8 MiB, 32 cameras and 1,000 clues. At that size a request takes a second or so, though a contradiction that needs all 1,000 clues takes half a minute, and the server needs about 450 MB. With 10,000 files it needs about 30 MB.
+A session takes up to 50,000 files in 8 MiB, 32 cameras and 1,000 clues. At that size a request takes a second or so, though a contradiction that needs all 1,000 clues takes half a minute, and the server needs about 450 MB, or up to about 800 MB if INTO's folder is 400 quotation marks. With 10,000 files it needs about 30 MB.
 
 ## What's proved
 The proofs begin with the listing's lines and the commands as they were read, and end with the text of a request's reply. They take each clock to be wrong by one fixed amount, and don't say that a request never panics.
@@ -134,7 +151,8 @@ The proofs begin with the listing's lines and the commands as they were read, an
 
 **Names**
 - The sequence has each picture once, numbered from 1. It keeps each camera's order, and follows every BEFORE and AFTER clue. This rests on the check of the timeline, below.
-- Different pictures never get the same base name. Each of a picture's files is in the rename list exactly once, gets that picture's base name, and keeps its folder and extension.
+- Different pictures never get the same base name. Each of a picture's files is in the rename list exactly once, gets that picture's base name, and keeps its extension. It goes into the folder that NAME gave with INTO, or else stays in its own.
+- INTO changes no part, number or base name.
 - NAME, PREVIEW and CONFIRM all show one set of names. CONFIRM gives the set from the last NAME that was accepted, and is refused just when there's none or the clues have changed since.
 - The reverse list is the rename list backward, with each pair swapped, and carrying out both puts every listed file back.
 
@@ -145,13 +163,13 @@ Both checks are proved to let nothing wrong through. That they pass when they sh
 
 ## What's only tested
 - Reading a line, and what the proofs take from it: where the path begins, where a stem ends, a file's kind, its frame number and any number added after it, and which names differ only in case or encoding.
-- Reading a command, including that AFTER is BEFORE the other way around, and finding the picture that a clue names.
+- Reading a command, including that AFTER is BEFORE the other way around and which word is the folder, and finding the picture that a clue names.
 - That a sidecar stays with the file that it extends, when that file has no time or an unknown extension.
 - That stamps and frame numbers give the order in which a camera really shot, and the notes about a changed or stuck clock.
 - The notes about namesakes, which are compared with a slow model, and the order of the notes.
-- Which listings and prefixes are refused, including a prefix that clashes with a folder. Drawn listings are compared with a slow model, and then renamed and restored.
+- Which listings, prefixes and folders are refused, including a prefix that clashes with a folder. Drawn listings are compared with a slow model, and then renamed and restored, with INTO and without.
 - That every contradiction is found, that none of the clues shown is spare, that a clock is shown against the first camera that it's tied to, that ranges are as narrow as they can be, and that no question would settle more pairs between its two cameras. These are compared with a slow model.
 - That SAME is accepted for every match, which picture a search is about, the order of the searches, and that any match ends the doubt between a search's cameras. These are compared with a slow model too.
 - Which clue an answer gives, which pictures SKIP skips, that names have her prefix, which pictures NAME's outline shows, the pauses, and that the names sort in the order of the sequence.
 - The quoting of paths, and the wording of `name` and `search` lines, of conflicts and of all else but the `clock`, `rename` and `reverse` lines. Drawn dialogues are checked against a plain record of their clues and previews.
-- The connection, which carries a session from one request to the next. test/session.py plays a wedding through the built server, and another with NEAR and searches. It renames real files and restores them with the commands above, and runs the largest sizes.
+- The connection, which carries a session from one request to the next. test/session.py plays a wedding through the built server, and another with NEAR and searches. It renames real files, gathers them in a folder and restores them with the commands above, and runs the largest sizes.
