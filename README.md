@@ -131,17 +131,18 @@ A stuck clock leaves only the frame numbers, which can't show whether the counte
 A session takes up to 50,000 files in 8 MiB, 32 cameras and 1,000 clues. At that size a request takes a second or so, though a contradiction that needs all 1,000 clues takes half a minute, and the server needs about 450 MB, or up to about 800 MB if INTO's folder is 400 quotation marks. With 10,000 files it needs about 30 MB.
 
 ## What's proved
-The proofs begin with the listing's lines and the commands as they were read, and end with the text of a request's reply. They take each clock to be wrong by one fixed amount, and don't say that a request never panics.
+The proofs start once a command or a listing's line has been read, and stop at the text of the reply. They assume that each clock is wrong by one fixed amount. They don't say that a request never panics, or that a good listing, clue or NAME is accepted.
 
 **Pictures,** in a listing that's accepted:
-- Each listed file is in exactly one picture, or is a stray that keeps its name.
-- Two files with times are one picture just when they have the same camera and stem, and are stamped within 2 seconds. Counting only files that have times, one with no time is tied more closely to its picture than to any other, by the order in NOTES.md, and a stray is tied to none. src/belonging.stet has the exact rules.
+- Each listed file is in exactly one picture, or else is in none and keeps its name.
+- Two files with times are one picture just when they have the same camera and stem, and are stamped within 2 seconds.
+- A file with no time joins the picture that fits it best by the rules in NOTES.md, and keeps its name only if none fits. For this, a picture is judged only by its files that have times. src/belonging.stet has the exact rules.
 - Each camera's pictures are in the order of their stamps, then their frame numbers (allowing for a rollover), then the numbers added after those, and then their lines.
 
 **Clues and clocks**
-- A clue is only called a contradiction if it can't be true along with the cameras' stamps and the earlier clues that are picked out to be shown.
+- A clue is only called a contradiction if it can't be true along with the cameras' stamps, their shooting order and the earlier clues that the refusal is about.
 - A clue, or any other request about the listing, changes nothing if it's refused.
-- FORGET takes back just the numbered clue, and is only refused if there's none. No other request loses a clue.
+- FORGET takes back just the numbered clue, and is only refused if no clue has that number. No other request loses a clue.
 - If the clues are true, each `clock` line is true as it's written, with its sign, its rounding and the camera that it's shown against. The proof would allow a range that's too wide, or a line that says `unknown`.
 
 **Matches and questions**
@@ -152,9 +153,10 @@ The proofs begin with the listing's lines and the commands as they were read, an
 **Names**
 - The sequence has each picture once, numbered from 1. It keeps each camera's order, and follows every BEFORE and AFTER clue. This rests on the check of the timeline, below.
 - Different pictures never get the same base name. Each of a picture's files is in the rename list exactly once, gets that picture's base name, and keeps its extension. It goes into the folder that NAME gave with INTO, or else stays in its own.
-- INTO changes no part, number or base name.
-- NAME, PREVIEW and CONFIRM all show one set of names. CONFIRM gives the set from the last NAME that was accepted, and is refused just when there's none or the clues have changed since.
-- The reverse list is the rename list backward, with each pair swapped, and carrying out both puts every listed file back.
+- For the same prefix and pause, INTO changes no part, number or base name. That NAME uses the prefix and pause that she gave is only tested.
+- The replies to NAME, PREVIEW and CONFIRM are all made from one set of names, that of the last NAME that was accepted. That the `name` and `folder` lines show it correctly is only tested.
+- CONFIRM is refused just when no NAME has been accepted, or the clues have changed since the last one.
+- The reverse list is the rename list backward, with each pair swapped. Carrying out both puts every listed file back, if every move succeeds and no unlisted file is in the way.
 
 ## What's checked on every call
 Both checks are proved to let nothing wrong through. That they pass when they should is only tested.
@@ -170,6 +172,6 @@ Both checks are proved to let nothing wrong through. That they pass when they sh
 - Which listings, prefixes and folders are refused, including a prefix that clashes with a folder. Drawn listings are compared with a slow model, and then renamed and restored, with INTO and without.
 - That every contradiction is found, that none of the clues shown is spare, that a clock is shown against the first camera that it's tied to, that ranges are as narrow as they can be, and that no question would settle more pairs between its two cameras. These are compared with a slow model.
 - That SAME is accepted for every match, which picture a search is about, the order of the searches, and that any match ends the doubt between a search's cameras. These are compared with a slow model too.
-- Which clue an answer gives, which pictures SKIP skips, that names have her prefix, which pictures NAME's outline shows, the pauses, and that the names sort in the order of the sequence.
+- Which clue an answer gives, which pictures SKIP skips, which pictures NAME's outline shows, where a pause starts a part, and that the names sort in the order of the sequence.
 - The quoting of paths, and the wording of `name` and `search` lines, of conflicts and of all else but the `clock`, `rename` and `reverse` lines. Drawn dialogues are checked against a plain record of their clues and previews.
 - The connection, which carries a session from one request to the next. test/session.py plays a wedding through the built server, and another with NEAR and searches. It renames real files, gathers them in a folder and restores them with the commands above, and runs the largest sizes.
