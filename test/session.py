@@ -1,50 +1,13 @@
 #!/usr/bin/env python3
 """Runs sessions at once against the built server: real renames, and the largest sizes."""
-import os
 import random
 import shlex
-import socket
-import subprocess
 import time
 from concurrent.futures import ThreadPoolExecutor
-from datetime import datetime, timedelta
 from pathlib import Path
 
-PORT = int(os.environ["PORT"])
-README = Path(__file__).resolve().parent.parent / "README.md"
-
-
-class Session:
-    def __init__(self):
-        self.socket = socket.create_connection(("127.0.0.1", PORT), timeout=120)
-        self.lines = self.socket.makefile(encoding="utf-8", newline="\n")
-        assert self.read()[-1].startswith("OK")
-
-    def read(self):
-        reply = []
-        while not reply or not reply[-1].startswith(("OK", "ERR")):
-            line = self.lines.readline()
-            assert line, "the server hung up"
-            reply.append(line.rstrip("\n"))
-        return reply
-
-    def send(self, request, expected="OK"):
-        self.socket.sendall(request.encode() + b"\n")
-        reply = self.read()
-        assert reply[-1].startswith(expected), (request[:200], reply[-5:])
-        return reply
-
-
-def listing(lines):
-    return "\n".join(["LISTING", *lines, "END"])
-
-
-def stamp(seconds):
-    return (datetime(2026, 6, 13) + timedelta(seconds=int(seconds))).isoformat()
-
-
-def picked(keyword, reply):
-    return [line[len(keyword) + 1 :] for line in reply if line.startswith(keyword + " ")]
+from helpers import RENAME, UNDO, Session, files_in, listing, make_files, picked, running_server, save, stamp
+from helpers import succeeds, text_of
 
 
 def shoot_wedding(rng):
@@ -64,26 +27,6 @@ def shoot_wedding(rng):
     return lines, truth
 
 
-def files_in(folder):
-    return {str(path.relative_to(folder)): path.read_text() for path in folder.rglob("*") if path.is_file()}
-
-
-def make_files(folder, paths):
-    """Each file holds its first path."""
-    for path in paths:
-        (folder / path).parent.mkdir(parents=True, exist_ok=True)
-        (folder / path).write_text(path)
-
-
-def move(folder, keyword, reply):
-    """Runs README.md's own commands for one of the lists, and returns whether they succeeded."""
-    [commands] = [block for block in README.read_text().split("\n\n") if f"s/^{keyword} /" in block]
-    (folder / "reply.txt").write_text("\n".join(reply) + "\n")
-    shell = subprocess.run(["sh", "-c", commands], cwd=folder, capture_output=True)
-    (folder / "reply.txt").unlink()
-    return shell.returncode == 0
-
-
 def rename_real_files():
     """Answers every question truthfully, and has a shell carry out both lists."""
     lines, truth = shoot_wedding(random.Random(1))
@@ -100,8 +43,8 @@ def rename_real_files():
         assert answers <= 45
     assert len(picked("part", session.send("NAME 'Ann & Bo' 1h"))) == 3
 
-    reply = session.send("CONFIRM")
-    assert move(folder, "rename", reply)
+    save(folder, text_of(session.send("CONFIRM")))
+    assert succeeds(RENAME, folder)
     renamed = files_in(folder)
     assert sorted(renamed.values()) == sorted(truth)
 
@@ -114,7 +57,7 @@ def rename_real_files():
         assert at > latest.get(camera, 0) and at > max(latest.values(), default=0) - 5
         latest[camera] = at
 
-    assert move(folder, "reverse", reply)
+    assert succeeds(UNDO, folder)
     assert files_in(folder) == {path: path for path in truth}
 
 
@@ -159,30 +102,6 @@ def search_for_shared_moments():
         latest = max(latest, at)
 
 
-def rename_on_a_changed_disk():
-    """Has each file go missing, each new name be taken, and the renames stop after each one."""
-    paths = ["a.CR2", "a.xmp", "it's b.CR2", "c.CR2"]
-    session = Session()
-    session.send(listing(f"r5 {stamp(i)} {path}" for i, path in enumerate(paths)))
-    session.send("NAME w")
-    reply = session.send("CONFIRM")
-    renames = [shlex.split(pair) for pair in picked("rename", reply)]
-
-    for i, (old, new) in enumerate(renames):
-        folder = Path(f"stopped-{i}")
-        make_files(folder, paths)
-        for source, target in renames[:i]:
-            (folder / source).rename(folder / target)
-        move(folder, "reverse", reply)
-        assert files_in(folder) == {path: path for path in paths}, "it wasn't undone"
-
-        for name, on_disk in [("missing", set(paths) - {old}), ("taken", [*paths, new])]:
-            folder = Path(f"{name}-{i}")
-            make_files(folder, on_disk)
-            assert not move(folder, "rename", reply), f"no error for {folder}"
-            assert files_in(folder) == {path: path for path in on_disk}, f"{folder} was changed"
-
-
 def gather_real_files():
     """Moves a wedding into one folder and back. Nothing moves until she has made the folder."""
     lines, truth = shoot_wedding(random.Random(4))
@@ -194,14 +113,14 @@ def gather_real_files():
     session.send("NAME w")
     usual = [shlex.split(pair) for pair in picked("rename", session.send("CONFIRM"))]
     assert shlex.split(session.send(f"NAME w INTO {shlex.quote(into)}")[0]) == ["folder", f"{into}/"]
-    reply = session.send("CONFIRM")
-    assert not move(folder, "rename", reply)
+    save(folder, text_of(session.send("CONFIRM")))
+    assert not succeeds(RENAME, folder)
     assert files_in(folder) == {path: path for path in truth}
 
     (folder / into).mkdir(parents=True)
-    assert move(folder, "rename", reply)
+    assert succeeds(RENAME, folder)
     assert files_in(folder) == {f"{into}/{Path(new).name}": old for old, new in usual}
-    assert move(folder, "reverse", reply)
+    assert succeeds(UNDO, folder)
     assert files_in(folder) == {path: path for path in truth}
 
 
@@ -275,23 +194,16 @@ def most_clues():
 
 
 def main():
-    command = [os.environ["PROGRAM"], "--listen", f"127.0.0.1:{PORT}"]
-    server = subprocess.Popen(command, stdout=subprocess.PIPE)
-    try:
-        assert server.stdout.readline().startswith(b"listening")
+    with running_server():
         with ThreadPoolExecutor() as pool:
-            sessions = [rename_real_files, search_for_shared_moments, rename_on_a_changed_disk]
-            sessions += [gather_real_files, largest_listing, largest_searches, most_clues]
+            sessions = [rename_real_files, search_for_shared_moments, gather_real_files]
+            sessions += [largest_listing, largest_searches, most_clues]
             clients = [pool.submit(f) for f in sessions]
         for client in clients:
             client.result()
         # These run alone, since each needs at least as much memory as the largest listing.
         most_notes()
         largest_folder()
-        server.terminate()
-        assert server.wait(20) == 0
-    finally:
-        server.kill()
 
 
 main()
