@@ -1,5 +1,7 @@
 #!/usr/bin/env python3
 """Runs README.md's commands on real files, when the disk or the saved reply isn't as expected."""
+import os
+import random
 import shlex
 from concurrent.futures import ThreadPoolExecutor
 from pathlib import Path
@@ -97,9 +99,124 @@ def rename_on_a_changed_disk():
             assert files_in(folder) == {path: path for path in on_disk}, f"{folder} was changed"
 
 
+def stopping_after(moves, commands):
+    """The same commands, which are cut short as they begin one more move than this."""
+    return f'left={moves}; mv() {{ [ $((left -= 1)) -ge 0 ] || exit 1; command mv "$@"; }}\n{commands}'
+
+
+class History:
+    """Does things at random in one folder, and checks the disk against a plain record of each file."""
+
+    def __init__(self, seed):
+        self.rng, self.folder = random.Random(seed), Path(f"history-{seed}")
+        self.steps = []
+        self.disk = {}  # each path's contents, whose first line tells the files apart
+        self.saved = []  # the renames in reply.txt
+        self.begun = []  # the last renaming's old path, new path and contents for each file
+        for path in ["a.CR3", "a.xmp", "r6/a.CR3", "r6/it's $(b).JPG"]:
+            self.copy_in(path)
+        self.confirm()
+
+    def play(self):
+        steps = [self.confirm, self.rename, self.undo] * 4
+        steps += [self.take_a_name, self.take_a_name, self.cull, self.edit, self.swap, self.tidy]
+        for step in [self.rename] + self.rng.choices(steps, k=30):
+            self.steps.append(step.__name__)
+            step()
+            assert files_in(self.folder) == self.disk, (self.folder, self.steps)
+
+    def confirm(self):
+        lines = [f"c{i} {stamp(self.rng.randrange(60))} {path}" for i, path in enumerate(self.disk)]
+        session = Session()
+        session.send(listing(lines), expected="")
+        session.send(f"NAME {self.rng.choice('vww')} {self.rng.choice(['', 'INTO all'])}", expected="")
+        reply = session.send("CONFIRM", expected="")
+        (self.folder / "all").mkdir(exist_ok=True)
+        save(self.folder, text_of(reply))
+        self.saved = [shlex.split(pair) for pair in picked("rename", reply)]
+
+    def rename(self):
+        if self.saved and all(
+            old in self.disk and new not in self.disk and (self.folder / new).parent.exists()
+            for old, new in self.saved
+        ):
+            begun = [(old, new, self.disk[old]) for old, new in self.saved]
+            self.begun = begun[: self.carry_out(RENAME, self.saved) + 1]
+        else:
+            refusal(RENAME, self.folder)
+
+    def undo(self):
+        moves = []
+        for old, new, contents in self.begun:
+            if new not in self.disk:
+                continue
+            is_that_file = self.disk[new].startswith(contents)
+            if is_that_file and old not in self.disk:
+                moves.append((new, old))
+            elif is_that_file or self.disk.get(old) != contents:
+                return refusal(UNDO, self.folder)
+        if not moves:
+            return refusal(UNDO, self.folder)
+        if self.carry_out(UNDO, moves) == len(moves) and all(old in self.disk for old, _, _ in self.begun):
+            self.begun = []
+
+    def carry_out(self, commands, moves):
+        """Sometimes stops the commands partway. Returns how many files they should have moved."""
+        count = self.rng.choice([len(moves), len(moves), self.rng.randrange(len(moves))])
+        shell = run(stopping_after(count, commands), self.folder)
+        assert (shell.returncode == 0) == (count == len(moves)), (self.folder, self.steps, shell.stderr)
+        for source, target in moves[:count]:
+            self.disk[target] = self.disk.pop(source)
+        return count
+
+    def copy_in(self, path):
+        """Adds a file that has the date when it was shot."""
+        self.disk[path] = f"{path} from step {len(self.steps)}\n"
+        (self.folder / path).parent.mkdir(parents=True, exist_ok=True)
+        (self.folder / path).write_text(self.disk[path])
+        os.utime(self.folder / path, (1e9, 1e9))
+
+    def take_a_name(self):
+        names = [name for pair in self.saved + self.begun for name in pair[:2] if name not in self.disk]
+        if names:
+            self.copy_in(self.rng.choice(names))
+
+    def cull(self):
+        if len(self.disk) > 2:
+            path = self.rng.choice(list(self.disk))
+            (self.folder / path).unlink()
+            del self.disk[path]
+
+    def edit(self):
+        """Saves a renamed file as an editor does, by putting a new one in its place."""
+        for _, new, contents in self.begun:
+            if self.disk.get(new) == contents and self.rng.random() < 0.5:
+                self.disk[new] += "edited\n"
+                (self.folder / "draft").write_text(self.disk[new])
+                (self.folder / "draft").replace(self.folder / new)
+
+    def swap(self):
+        unedited = [path for path, contents in self.disk.items() if "edited" not in contents]
+        if len(unedited) >= 2:
+            a, b = self.rng.sample(unedited, 2)
+            for source, target in [(a, "aside"), (b, a), ("aside", b)]:
+                (self.folder / source).rename(self.folder / target)
+            self.disk[a], self.disk[b] = self.disk[b], self.disk[a]
+
+    def tidy(self):
+        for path in list(self.folder.iterdir()):
+            if path.is_dir() and not any(path.iterdir()):
+                path.rmdir()
+
+
+def drawn_histories():
+    for seed in range(100):
+        History(seed).play()
+
+
 def main():
     tests = [undo_after_saving_another_reply, undo_too_soon_in_the_way_and_twice, undo_after_moving_some_back]
-    tests += [rename_on_a_changed_disk]
+    tests += [rename_on_a_changed_disk, drawn_histories]
     with running_server(), ThreadPoolExecutor() as pool:
         for test in [pool.submit(f) for f in tests]:
             test.result()
