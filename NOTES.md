@@ -2,6 +2,7 @@
 
 ## Open questions about the spec
 - What should INTO do with a picture that has two files with one extension, such as card/IMG_1.JPG and backup/IMG_1.JPG? In one folder they'd have one path, so rules 6 and 12 can't both hold. For now that NAME is refused.
+- Should the undo refuse a file that has been saved under one of the new names since the renaming? It can't tell an edit from another file that was saved over it, which rule 14 would have it leave. Editors save sidecars all the time, so for now it counts as an edit, and goes back.
 
 ## Rules that must always hold
 1. Pictures from one camera keep their shooting order.
@@ -17,6 +18,8 @@
 11. Two cameras that a NEAR clue joins get no question about order.
 12. After NAME with INTO, every file in the rename list goes into that folder, with the file name that it would have had without INTO.
 13. A session that never uses INTO leaves each file in its own folder.
+14. README.md's undo gives a file its own old name and no other, and never overwrites a file.
+15. README.md's commands only begin a renaming that they can undo.
 
 ## Other rules
 **Pictures**
@@ -68,6 +71,10 @@
 - INTO's folder follows the rules for a listed path, apart from those about extensions. It may end in one `/`, which doesn't count toward its 400 bytes. So `/` alone is refused, as `.` is.
 - NAME with INTO gets `ERR taken` if two of a picture's files would get one path, or if a listed file has the path of the folder, or of one that it's in.
 - Names can be confirmed while pairs are still in doubt. The reply to NAME says how many.
+
+**README.md's commands**
+- A renaming is refused if it would move a folder, or .last-renaming itself. A broken link counts as having its name.
+- An undo that stopped partway can be run again. One that puts back all that's left succeeds, even if some files are gone.
 
 **Connections**
 - Nothing outlives a connection, so the server saves nothing and has no accounts.

@@ -63,15 +63,61 @@ Lines marked `>` are the client's.
     reverse r5/wedding-01-0001.CR3 r5/IMG_1.CR3
     OK 6 files to rename
 
-Paths in replies are quoted for a POSIX shell. With the reply to CONFIRM saved in reply.txt, this carries it out. The server can't see the disk, so it first checks that each file is there and each new name is free:
+## Renaming the files
+Paths in replies are quoted for a POSIX shell. With the reply to CONFIRM saved in reply.txt, this carries it out. The server can't see the disk, so it first checks that each file is there, each new name is free and the folders can be written to. It notes each move in .last-renaming before it makes it.
 
-    check() { [ -e "$1" ] && [ ! -e "$2" ] || { echo "can't rename $1 to $2" >&2; exit 1; }; }
-    (eval "$(sed -n 's/^rename /check /p' reply.txt)") &&
-      sed -n 's/^rename /mv -n -- /p' reply.txt | sh -e
+    (
+      fail() { printf '%s\n' "$1" >&2; exit 1; }
+      there() { [ -e "$1" ] || [ -L "$1" ]; }
+      mark() { [ -L "$1" ] || tail -c 65536 <"$1" | cksum; }
+      list=$(sed -n 's/^rename /each /p' reply.txt)
+      [ "$list" ] || fail "reply.txt has no reply to CONFIRM"
+      each() {
+        [ -f "$1" ] && [ ! "$1" -ef .last-renaming ] && ! there "$2" &&
+          [ -w "${1%"${1##*/}"}." ] && [ -w "${2%"${2##*/}"}." ] || fail "can't rename $1 to $2"
+      }
+      eval "$list" || exit
+      each() {
+        printf '%s\n' "$1" "$2" "$(mark "$1")" >&3 &&
+          mv -n -- "$1" "$2" && ! there "$1" || fail "stopped at $1"
+      }
+      eval "$list" 3>.last-renaming
+    )
 
-This undoes it, even if it stopped partway. It then complains of the files that hadn't been renamed, and goes on:
+This undoes the last renaming that was begun in this folder, even if it stopped partway, and whatever reply.txt now holds. **It reaches back only one renaming,** and one that was refused doesn't count.
 
-    sed -n 's/^reverse /mv -n -- /p' reply.txt | sh
+    (
+      fail() { printf '%s\n' "$1" >&2; exit 1; }
+      there() { [ -e "$1" ] || [ -L "$1" ]; }
+      mark() { [ -L "$1" ] || tail -c 65536 <"$1" | cksum; }
+      next() { IFS= read -r old && IFS= read -r new && IFS= read -r sum; }
+      found= keep=
+      [ -e .last-renaming ] && while next; do
+        there "$new" || continue
+        if there "$old"; then
+          [ "$(mark "$old")" = "$sum" ] && [ "$(mark "$new")" != "$sum" ] ||
+            fail "another file now has the name $old"
+        else
+          [ "$(mark "$new")" = "$sum" ] || [ ! .last-renaming -nt "$new" ] ||
+            fail "$new isn't the file that was $old"
+          [ -d "${old%"${old##*/}"}." ] || mkdir -p -- "${old%"${old##*/}"}." || exit
+          found=yes
+        fi
+      done <.last-renaming
+      [ "$found" ] || fail "there's nothing to take back"
+      while next; do
+        if there "$new" && ! there "$old"; then
+          mv -n -- "$new" "$old" && ! there "$new" || fail "stopped at $new"
+        elif there "$new" || ! there "$old"; then
+          printf '%s\n' "couldn't put back $new as $old" >&2; keep=yes
+        fi
+      done <.last-renaming
+      [ "$keep" ] || rm .last-renaming
+    )
+
+It moves nothing, says why and fails if there's nothing to take back, if another file has an old name that it needs, or if another file has taken a renamed one's place, as when you swap two names by hand. It tells by a checksum of each file's last 64 KB, which is noted too. A file that's dated after the renaming is taken for an edit, and goes back as the file whose name it has. If it refuses a file that you know is right, `touch` that file and run it again.
+
+An old folder that you've removed is made again. If a renamed file is gone, the undo says so and puts back the rest, and you can run it again if the file turns up.
 
 ## Gathering the files in one folder
 Each file stays in its own folder, unless NAME ends with `INTO FOLDER`. The names are the same, but the rename list then moves each picture's files straight into FOLDER, and the reverse list moves them back. The replies to NAME and PREVIEW begin with a `folder` line.
@@ -175,3 +221,4 @@ Both checks are proved to let nothing wrong through. That they pass when they sh
 - Which clue an answer gives, which pictures SKIP skips, which pictures NAME's outline shows, where a pause starts a part, and that the names sort in the order of the sequence.
 - The quoting of paths, and the wording of `name` and `search` lines, of conflicts and of all else but the `clock`, `rename` and `reverse` lines. Drawn dialogues are checked against a plain record of their clues and previews.
 - The connection, which carries a session from one request to the next. test/session.py plays a wedding through the built server, and another with NEAR and searches. It renames real files, gathers them in a folder and restores them with the commands above, and runs the largest sizes.
+- The commands that rename and undo. test/renaming.py runs them in `sh` on real files, and checks drawn histories of a folder against a plain record of each file.

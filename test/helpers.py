@@ -59,7 +59,8 @@ def picked(keyword, reply):
 
 def files_in(folder):
     """Returns the contents of each file, apart from those that README.md's commands use."""
-    paths = [path for path in folder.rglob("*") if path.is_file() and path.name != "reply.txt"]
+    own = ["reply.txt", ".last-renaming"]
+    paths = [path for path in folder.rglob("*") if path.is_file() and path.name not in own]
     return {str(path.relative_to(folder)): path.read_text() for path in paths}
 
 

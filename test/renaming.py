@@ -43,6 +43,11 @@ def refusal(commands, folder):
     return shell.stderr
 
 
+def stopping_after(moves, commands):
+    """The same commands, which are cut short as they begin one more move than this."""
+    return f'left={moves}; mv() {{ [ $((left -= 1)) -ge 0 ] || exit 1; command mv "$@"; }}\n{commands}'
+
+
 def undo_after_saving_another_reply():
     folder, session = two_pictures("another-reply")
     assert succeeds(RENAME, folder) and files_in(folder) == GATHERED
@@ -73,6 +78,39 @@ def undo_after_moving_some_back():
     assert succeeds(UNDO, folder) and files_in(folder) == AS_LISTED
 
 
+def stop_at_a_name_that_is_taken_meanwhile():
+    """mv -n may skip a file and still succeed."""
+    folder, _ = two_pictures("meanwhile")
+    intruder = 'mv() { [ "$3" != r6/IMG_7.CR3 ] || printf other >"$4"; command mv "$@"; }\n'
+    assert not succeeds(intruder + RENAME, folder)
+    assert succeeds(UNDO, folder) and files_in(folder) == {**AS_LISTED, "all/w-01-0002.CR3": "other"}
+
+
+def rename_only_what_can_be_undone():
+    folder, _ = two_pictures("no-record")
+    (folder / ".last-renaming").mkdir()
+    refusal(RENAME, folder)
+
+    folder, _ = two_pictures("listed-again")
+    assert succeeds(RENAME, folder)
+    for path in [".last-renaming", "all"]:
+        session = Session()
+        session.send(listing([f"r5 {stamp(0)} all/w-01-0001.CR3", f"r5 {stamp(1)} {path}"]))
+        save(folder, confirmed(session, "NAME x"))
+        assert path in refusal(RENAME, folder)
+    assert succeeds(UNDO, folder) and files_in(folder) == AS_LISTED
+
+
+def never_overwrite_a_broken_link():
+    folder, _ = two_pictures("links")
+    for commands, path in [(RENAME, "all/w-01-0002.xmp"), (UNDO, "r6/IMG_7.xmp")]:
+        (folder / path).symlink_to("nowhere")
+        assert path in refusal(commands, folder)
+        (folder / path).unlink()
+        assert succeeds(commands, folder)
+    assert files_in(folder) == AS_LISTED
+
+
 def rename_on_a_changed_disk():
     """Has each file go missing, each new name be taken, and the renames stop after each one."""
     paths = ["a.CR2", "a.xmp", "it's b.CR2", "c.CR2"]
@@ -86,9 +124,8 @@ def rename_on_a_changed_disk():
         folder = Path(f"stopped-{i}")
         make_files(folder, paths)
         save(folder, text_of(reply))
-        for source, target in renames[:i]:
-            (folder / source).rename(folder / target)
-        succeeds(UNDO, folder)
+        assert not succeeds(stopping_after(i, RENAME), folder)
+        assert succeeds(UNDO, folder) == (i > 0)
         assert files_in(folder) == {path: path for path in paths}, "it wasn't undone"
 
         for name, on_disk in [("missing", set(paths) - {old}), ("taken", [*paths, new])]:
@@ -97,11 +134,6 @@ def rename_on_a_changed_disk():
             save(folder, text_of(reply))
             assert not succeeds(RENAME, folder), f"no error for {folder}"
             assert files_in(folder) == {path: path for path in on_disk}, f"{folder} was changed"
-
-
-def stopping_after(moves, commands):
-    """The same commands, which are cut short as they begin one more move than this."""
-    return f'left={moves}; mv() {{ [ $((left -= 1)) -ge 0 ] || exit 1; command mv "$@"; }}\n{commands}'
 
 
 class History:
@@ -157,7 +189,8 @@ class History:
                 return refusal(UNDO, self.folder)
         if not moves:
             return refusal(UNDO, self.folder)
-        if self.carry_out(UNDO, moves) == len(moves) and all(old in self.disk for old, _, _ in self.begun):
+        self.carry_out(UNDO, moves)
+        if all(old in self.disk and new not in self.disk for old, new, _ in self.begun):
             self.begun = []
 
     def carry_out(self, commands, moves):
@@ -216,6 +249,7 @@ def drawn_histories():
 
 def main():
     tests = [undo_after_saving_another_reply, undo_too_soon_in_the_way_and_twice, undo_after_moving_some_back]
+    tests += [stop_at_a_name_that_is_taken_meanwhile, rename_only_what_can_be_undone, never_overwrite_a_broken_link]
     tests += [rename_on_a_changed_disk, drawn_histories]
     with running_server(), ThreadPoolExecutor() as pool:
         for test in [pool.submit(f) for f in tests]:
