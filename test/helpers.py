@@ -28,7 +28,8 @@ class Session:
     def __init__(self):
         self.socket = socket.create_connection(("127.0.0.1", PORT), timeout=120)
         self.lines = self.socket.makefile(encoding="utf-8", newline="\n")
-        assert self.read()[-1].startswith("OK")
+        self.greeting = self.read()
+        assert self.greeting[-1].startswith("OK")
 
     def read(self):
         reply = []

@@ -111,6 +111,32 @@ def never_overwrite_a_broken_link():
     assert files_in(folder) == AS_LISTED
 
 
+def refuse_a_damaged_reply():
+    folder, session = two_pictures("damaged")
+    reply = confirmed(session)
+    lines = reply.splitlines(keepends=True)
+    for damaged in [
+        reply[: reply.index("all/w-01-00")] + "all/w-01-00",
+        "".join(lines[:-1]),
+        "".join(lines[:1] + lines[2:]),
+        reply.replace("\n", "\r\n"),
+        "",
+        reply + confirmed(session, "NAME x INTO all"),
+    ]:
+        save(folder, damaged)
+        refusal(RENAME, folder)
+
+
+def rename_from_a_whole_session():
+    folder, _ = two_pictures("whole-session")
+    session = Session()
+    replies = [session.greeting]
+    for request in ["HELP", "CONFIRM", listing(TWO_PICTURES), "NAME w INTO all", "PREVIEW", "CONFIRM", "QUIT"]:
+        replies.append(session.send(request, expected=""))
+    save(folder, "".join(map(text_of, replies)))
+    assert succeeds(RENAME, folder) and files_in(folder) == GATHERED
+
+
 def rename_on_a_changed_disk():
     """Has each file go missing, each new name be taken, and the renames stop after each one."""
     paths = ["a.CR2", "a.xmp", "it's b.CR2", "c.CR2"]
@@ -250,6 +276,7 @@ def drawn_histories():
 def main():
     tests = [undo_after_saving_another_reply, undo_too_soon_in_the_way_and_twice, undo_after_moving_some_back]
     tests += [stop_at_a_name_that_is_taken_meanwhile, rename_only_what_can_be_undone, never_overwrite_a_broken_link]
+    tests += [refuse_a_damaged_reply, rename_from_a_whole_session]
     tests += [rename_on_a_changed_disk, drawn_histories]
     with running_server(), ThreadPoolExecutor() as pool:
         for test in [pool.submit(f) for f in tests]:
