@@ -4,6 +4,7 @@ import os
 import random
 import shlex
 from concurrent.futures import ThreadPoolExecutor
+from itertools import combinations
 from pathlib import Path
 
 from helpers import RENAME, UNDO, Session, files_in, listing, make_files, picked, run, running_server, save
@@ -135,6 +136,49 @@ def rename_from_a_whole_session():
         replies.append(session.send(request, expected=""))
     save(folder, "".join(map(text_of, replies)))
     assert succeeds(RENAME, folder) and files_in(folder) == GATHERED
+
+
+def damaged_forms(reply):
+    """Yields the reply with each small fault that saving it could bring."""
+    for at in range(len(reply)):
+        yield reply[:at]
+        yield reply + reply[: at + 1]
+        yield reply[:at] + reply[at + 1 :]
+        for extra in "\r\nx":
+            yield reply[:at] + extra + reply[at:]
+    lines = reply.splitlines(keepends=True)
+    for start, end in combinations(range(len(lines) + 1), 2):
+        yield "".join(lines[:start] + lines[end:])
+        yield "".join(lines[:end] + lines[start:])
+    yield reply.replace("'", "")
+    yield reply.replace("'", "’")
+
+
+def rename_only_from_one_whole_reply(paths):
+    """Files move just when the reply is saved once as it was sent, apart from blank lines around it."""
+    folder, session = Path(f"whole-{len(paths)}"), Session()
+    make_files(folder, paths)
+    session.send(listing(f"r5 {stamp(i)} {path}" for i, path in enumerate(paths)))
+    reply = confirmed(session, "NAME w")
+    save(folder, reply)
+    assert succeeds(RENAME, folder)
+    renamed = files_in(folder)
+    assert succeeds(UNDO, folder)
+
+    for text in damaged_forms(reply):
+        save(folder, text)
+        if text in [reply, "\n" + reply, reply + "\n"]:
+            assert succeeds(RENAME, folder) and files_in(folder) == renamed and succeeds(UNDO, folder)
+        else:
+            assert "reply.txt" in refusal(RENAME, folder), text
+
+
+def damage_plain_names():
+    rename_only_from_one_whole_reply(["a.CR3"])
+
+
+def damage_quoted_names():
+    rename_only_from_one_whole_reply(["a.CR3", "é $(>b)/it's.jpg"])
 
 
 def rename_on_a_changed_disk():
@@ -276,7 +320,7 @@ def drawn_histories():
 def main():
     tests = [undo_after_saving_another_reply, undo_too_soon_in_the_way_and_twice, undo_after_moving_some_back]
     tests += [stop_at_a_name_that_is_taken_meanwhile, rename_only_what_can_be_undone, never_overwrite_a_broken_link]
-    tests += [refuse_a_damaged_reply, rename_from_a_whole_session]
+    tests += [refuse_a_damaged_reply, rename_from_a_whole_session, damage_plain_names, damage_quoted_names]
     tests += [rename_on_a_changed_disk, drawn_histories]
     with running_server(), ThreadPoolExecutor() as pool:
         for test in [pool.submit(f) for f in tests]:
