@@ -73,6 +73,7 @@
 - Names can be confirmed while pairs are still in doubt. The reply to NAME says how many.
 
 **README.md's commands**
+- A saved reply is whole if its lines are all together, the reverse list mirrors the rename list, and the `OK` line has their count and its line end. Any part of a second one gets it refused.
 - A renaming is refused if it would move a folder, or .last-renaming itself. A broken link counts as having its name.
 - An undo that stopped partway can be run again. One that puts back all that's left succeeds, even if some files are gone.
 

@@ -64,14 +64,27 @@ Lines marked `>` are the client's.
     OK 6 files to rename
 
 ## Renaming the files
-Paths in replies are quoted for a POSIX shell. With the reply to CONFIRM saved in reply.txt, this carries it out. The server can't see the disk, so it first checks that each file is there, each new name is free and the folders can be written to. It notes each move in .last-renaming before it makes it.
+Paths in replies are quoted for a POSIX shell. With the reply to CONFIRM saved in reply.txt, this carries it out. Replies to other requests may be saved around it. It first checks that there's exactly one reply to CONFIRM, whole and with plain line ends. The server can't see the disk, so it also checks that each file is there, each new name is free and the folders can be written to. If not, it moves nothing, says why and fails. It notes each move in .last-renaming before it makes it.
 
     (
       fail() { printf '%s\n' "$1" >&2; exit 1; }
       there() { [ -e "$1" ] || [ -L "$1" ]; }
       mark() { [ -L "$1" ] || tail -c 65536 <"$1" | cksum; }
-      list=$(sed -n 's/^rename /each /p' reply.txt)
-      [ "$list" ] || fail "reply.txt has no reply to CONFIRM"
+      list=$({ cat reply.txt; echo cut; } | LC_ALL=C awk -v q="'" '
+        /^(rename|reverse) |^OK .* to rename|^r[a-z]*$/ { line[NR] = $0; last = NR; if (!first) first = NR }
+        END {
+          word = "([-+,./0-9:@A-Z_a-z]|" q "[^" q "]*" q "|\\\\" q ")+"
+          count = (last - first) / 2
+          gsub(",", "", line[last])
+          if (count < 1 || line[last] != "OK " count (count > 1 ? " files" : " file") " to rename") exit 1
+          for (i = 0; i < count; i++) {
+            text = line[first + i]
+            if (!match(text, "^rename " word " ")) exit 1
+            old = substr(text, 8, RLENGTH - 8); new = substr(text, RLENGTH + 1)
+            if (new !~ "^" word "$" || line[last - 1 - i] != "reverse " new " " old) exit 1
+            print "each", old, new
+          }
+        }') || fail "reply.txt must have exactly one reply to CONFIRM, whole and with plain line ends (not CRLF)"
       each() {
         [ -f "$1" ] && [ ! "$1" -ef .last-renaming ] && ! there "$2" &&
           [ -w "${1%"${1##*/}"}." ] && [ -w "${2%"${2##*/}"}." ] || fail "can't rename $1 to $2"
@@ -221,4 +234,4 @@ Both checks are proved to let nothing wrong through. That they pass when they sh
 - Which clue an answer gives, which pictures SKIP skips, which pictures NAME's outline shows, where a pause starts a part, and that the names sort in the order of the sequence.
 - The quoting of paths, and the wording of `name` and `search` lines, of conflicts and of all else but the `clock`, `rename` and `reverse` lines. Drawn dialogues are checked against a plain record of their clues and previews.
 - The connection, which carries a session from one request to the next. test/session.py plays a wedding through the built server, and another with NEAR and searches. It renames real files, gathers them in a folder and restores them with the commands above, and runs the largest sizes.
-- The commands that rename and undo. test/renaming.py runs them in `sh` on real files, and checks drawn histories of a folder against a plain record of each file.
+- The commands that rename and undo. test/renaming.py runs them in `sh` on real files, damages replies at every place, and checks drawn histories of a folder against a plain record of each file.

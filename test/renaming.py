@@ -181,6 +181,18 @@ def damage_quoted_names():
     rename_only_from_one_whole_reply(["a.CR3", "é $(>b)/it's.jpg"])
 
 
+def accept_every_character():
+    """The check of the reply has to know all of the server's quoting."""
+    folder, session = Path("characters"), Session()
+    paths = [f"{c}x{i}{c}.JPG" for i, c in enumerate(map(chr, range(32, 127))) if c not in "/\\"]
+    make_files(folder, paths)
+    session.send(listing(f"r5 {stamp(i)} ./{path}" for i, path in enumerate(paths)))
+    save(folder, confirmed(session, "NAME w"))
+    assert succeeds(RENAME, folder)
+    assert files_in(folder) == {f"w-01-{i:04}.JPG": path for i, path in enumerate(paths, 1)}
+    assert succeeds(UNDO, folder) and files_in(folder) == {path: path for path in paths}
+
+
 def rename_on_a_changed_disk():
     """Has each file go missing, each new name be taken, and the renames stop after each one."""
     paths = ["a.CR2", "a.xmp", "it's b.CR2", "c.CR2"]
@@ -321,7 +333,7 @@ def main():
     tests = [undo_after_saving_another_reply, undo_too_soon_in_the_way_and_twice, undo_after_moving_some_back]
     tests += [stop_at_a_name_that_is_taken_meanwhile, rename_only_what_can_be_undone, never_overwrite_a_broken_link]
     tests += [refuse_a_damaged_reply, rename_from_a_whole_session, damage_plain_names, damage_quoted_names]
-    tests += [rename_on_a_changed_disk, drawn_histories]
+    tests += [accept_every_character, rename_on_a_changed_disk, drawn_histories]
     with running_server(), ThreadPoolExecutor() as pool:
         for test in [pool.submit(f) for f in tests]:
             test.result()
