@@ -757,3 +757,33 @@ test "a crowded listing is gathered under its usual names, unless two of them ar
     expect disk == original
   }
 }
+
+// The new paths after NAME w, in the order of the lines.
+fn renamed(lines: [Str]) -> List<Text> {
+  listed = entries_of(lines)
+  paths = new_paths(listed)
+  listed.map(entry => paths[entry.file.path()])
+}
+
+test "a sidecar under the wrong camera stays with the picture beside it, and not its namesake" {
+  expect renamed([
+    "r5 14:00:00 r5/IMG_1.CR3",
+    "r6 14:01:00 r6/IMG_1.CR3",
+    "r5 - r6/IMG_1.xmp",
+    "r5 - edits/IMG_1.pp3",
+  ]) == ["r5/w-01-0001.CR3", "r6/w-01-0002.CR3", "r6/w-01-0002.xmp", "edits/w-01-0001.pp3"]
+}
+
+test "a sidecar that's beside two other cameras' pictures needs one of those cameras" {
+  pictures: List<Str> = [
+    "r5 14:00:00 r5/IMG_1.CR3",
+    "r6 14:01:00 x/IMG_1.CR3",
+    "z6 14:02:00 x/IMG_1.NEF",
+  ]
+  expect renamed(pictures + ["z6 - x/IMG_1.xmp"])[2..] == ["x/w-01-0003.NEF", "x/w-01-0003.xmp"]
+
+  listed = entries_of(pictures + ["r5 - x/IMG_1.xmp"])
+  reply = Session(Listing(listed, [])).introduce() catch refusal { refusal.reply() }
+  expect reply.starts_with("problem line 4: x/IMG_1.xmp could belong to several pictures;")
+  expect reply.ends_with("\nERR listing 1 problem; send the whole listing again\n")
+}
