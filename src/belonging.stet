@@ -78,3 +78,25 @@ pub spec fn tie(untimed: Entry, other: Entry) -> Int {
 
   if is_beside and (untimed.camera is none or untimed.file.kind() is :sidecar) { 1 } else { 0 }
 }
+
+// An editor looks for a sidecar beside its picture. So however the ties above are ranked, one
+// that's beside a picture is never a stray, and never part of a picture that has no file there.
+pub proof fn sidecar_stays_beside(sidecar: Entry, neighbor: Entry, each: Group, listed: [Entry]) {
+  require sidecar.file.kind() is :sidecar, listed.has(neighbor), is_timed_beside(neighbor, sidecar)
+
+  // The prover has to be told that making a key doesn't run out of memory.
+  require every entry in each.entries {
+    key(entry.file.folder) returns _ and key(entry.file.stem) returns _
+  }
+
+  claim not is_stray(sidecar, listed)
+  claim if is_one_picture(each, listed) and each.entries.has(sidecar) {
+    any entry in each.entries { is_timed_beside(entry, sidecar) }
+  }
+}
+
+spec fn is_timed_beside(entry: Entry, other: Entry) -> Bool {
+  entry.stamp is not none
+    and key(entry.file.folder) == key(other.file.folder)
+    and key(entry.file.stem) == key(other.file.stem)
+}

@@ -787,3 +787,17 @@ test "a sidecar that's beside two other cameras' pictures needs one of those cam
   expect reply.starts_with("problem line 4: x/IMG_1.xmp could belong to several pictures;")
   expect reply.ends_with("\nERR listing 1 problem; send the whole listing again\n")
 }
+
+test "a sidecar that's beside a picture gets a base name from that folder" (seed: u64) {
+  var rng = random.new(seed)
+  for _ in 0..100 {
+    lines = crowded.draw(edit rng)
+      .map(line => crowded.Line { ..line, folder: line.folder.lower_ascii(), stem: "a" })
+    paths = new_paths(crowded.entries_from(lines)) catch _ { continue }
+    for sidecar in lines.filter(line => line.suffix.ends_with(".xmp")) {
+      beside = lines.filter(line => line.second is not none and line.folder == sidecar.folder)
+      starts = beside.map(line => "{paths[line.path()].cut('.').0}.")
+      expect starts.is_empty() or starts.any(start => paths[sidecar.path()].starts_with(start))
+    }
+  }
+}
