@@ -20,13 +20,14 @@
 13. A session that never uses INTO leaves each file in its own folder.
 14. README.md's undo gives a file its own old name and no other, and never overwrites a file.
 15. README.md's commands only begin a renaming that they can undo.
+16. A sidecar that's beside a picture with its stem gets the base name of a picture in that folder.
 
 ## Other rules
 **Pictures**
 - Files from one camera with the same stem, stamped within 2 seconds, are one picture, even in different folders. It has the time of its raw file, or else of its image.
 - A stem is the file's name without its last extension, and without any pictures' extensions just before that, as in IMG_1.CR2.xmp or IMG_1.CR2.jpg.xmp. A file with no time that extends a listed file, by adding one extension to a path that has one, has that file's stem.
 - A sidecar's own time is ignored, and may have a zone. On a line without tabs it still has to be a time or `-`. src/files.stet lists the extensions of sidecars and pictures.
-- A file with no time joins the file that it extends, or else its camera's picture with that stem, in its own folder first. Failing that, a sidecar or a file with no camera joins the picture beside it. Only files that have times are looked at. If there's none, it keeps its name, and the reply has a note.
+- A file with no time joins the file that it extends, or else its camera's picture with that stem in its own folder. Failing that, a sidecar or a file with no camera joins the picture beside it. Last comes its camera's picture with that stem in another folder. Only files that have times are looked at, so only they put a picture in a folder. If there's none, it keeps its name, and the reply has a note.
 - A listing is refused if a file could belong to several pictures (as when it's within 2 seconds of two namesakes that are further apart), if a raw file, image or video with no time has a namesake from its camera only in another folder, or if one camera has two times for a stem in one folder.
 - It's also refused if a file with no time wouldn't stay with the listed file that it extends, or if a sidecar that extends none would be renamed while a raw file, image or video beside it, with its stem, keeps its name.
 - Paths are compared without regard to case or to how accents are encoded, so two that differ only in that way are refused as a repeat. Spaces count, and cameras' names are compared exactly, apart from a byte order mark that begins the line.

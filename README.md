@@ -196,6 +196,7 @@ The proofs start once a command or a listing's line has been read, and stop at t
 - Each listed file is in exactly one picture, or else is in none and keeps its name.
 - Two files with times are one picture just when they have the same camera and stem, and are stamped within 2 seconds.
 - A file with no time joins the picture that fits it best by the rules in NOTES.md, and keeps its name only if none fits. For this, a picture is judged only by its files that have times. src/belonging.stet has the exact rules.
+- A sidecar that's beside a file with its stem and a time is part of a picture that has such a file in that folder, whatever camera it's listed under.
 - Each camera's pictures are in the order of their stamps, then their frame numbers (allowing for a rollover), then the numbers added after those, and then their lines.
 
 **Clues and clocks**

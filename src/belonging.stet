@@ -73,10 +73,10 @@ pub spec fn tie(untimed: Entry, other: Entry) -> Int {
   }
 
   if untimed.camera == other.camera {
-    return if is_beside { 3 } else { 2 }
+    return if is_beside { 3 } else { 1 }
   }
 
-  if is_beside and (untimed.camera is none or untimed.file.kind() is :sidecar) { 1 } else { 0 }
+  if is_beside and (untimed.camera is none or untimed.file.kind() is :sidecar) { 2 } else { 0 }
 }
 
 // An editor looks for a sidecar beside its picture. So however the ties above are ranked, one

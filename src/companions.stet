@@ -28,8 +28,8 @@ pub data Grouping {
 type Place =
   | extending(folder: Text, stem: Text, suffix: Text)
   | in_camera_folder(camera: Text, folder: Text, stem: Text)
-  | in_camera(camera: Text, stem: Text)
   | in_folder(folder: Text, stem: Text)
+  | in_camera(camera: Text, stem: Text)
 
 pub fn group(listed: [Entry]) -> Grouping {
   // Each listed file is in exactly one picture or among the strays, and nothing else is.
@@ -386,13 +386,11 @@ fn places_to_look(entry: Entry) -> List<Place> {
   var places = List<Place>()
   if entry.file.inner_suffix() is some(inner) { places.push(:extending(folder, stem, key(inner))) }
 
-  if entry.camera is some(camera) {
-    places.push(:in_camera_folder(camera, folder, stem))
-    places.push(:in_camera(camera, stem))
-  }
+  if entry.camera is some(camera) { places.push(:in_camera_folder(camera, folder, stem)) }
 
   // Editors tie a sidecar to the file beside it, whatever camera the listing gives it.
   if entry.camera is none or entry.file.kind() is :sidecar { places.push(:in_folder(folder, stem)) }
+  if entry.camera is some(camera) { places.push(:in_camera(camera, stem)) }
 
   places
 }

@@ -94,12 +94,11 @@ fn closest(timed: [Line], line: Line) -> List<Line>? {
 
   own = timed.filter(a => a.camera == line.camera and is_like(a.stem, line.stem))
   if own.any(a => is_beside(a, line)) { return own.filter(a => is_beside(a, line)) }
-  if not own.is_empty() {
-    return if picture_suffixes.has(line.suffix) { none } else { own }
-  }
 
+  beside = timed.filter(a => is_beside(a, line))
   may_join_any = line.camera is none or sidecar_suffixes.has(line.suffix)
-  timed.filter(a => may_join_any and is_beside(a, line))
+  if may_join_any and not beside.is_empty() { return beside }
+  if picture_suffixes.has(line.suffix) and not own.is_empty() { none } else { own }
 }
 
 fn is_one_shot(a: Line, b: Line) -> Bool {

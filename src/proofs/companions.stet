@@ -63,8 +63,8 @@ spec fn closeness(place: Place) -> Int {
   match place {
     :extending(_, _, _) => 4
     :in_camera_folder(_, _, _) => 3
-    :in_camera(_, _) => 2
-    :in_folder(_, _) => 1
+    :in_folder(_, _) => 2
+    :in_camera(_, _) => 1
   }
 }
 
