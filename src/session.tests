@@ -801,3 +801,21 @@ test "a sidecar that's beside a picture gets a base name from that folder" (seed
     }
   }
 }
+
+test "a phone's raw file and JPEG are one picture, and keep what follows .RAW-" {
+  lines: List<Str> = [
+    "p 14:00:00 PXL_20260613_140000123.RAW-01.MP.COVER.jpg",
+    "p 14:00:00 PXL_20260613_140000123.RAW-02.ORIGINAL.dng",
+    "p - PXL_20260613_140000123.RAW-02.ORIGINAL.xmp",
+    "p 14:00:01 PXL_20260613_140001456.raw-01.cover.jpg",
+    "p 14:00:05 a.RAW-1.jpg",
+  ]
+  expect Session(listing_of(lines)).introduce().ends_with("\nOK 3 pictures in 5 files\n")
+  expect renamed(lines) == [
+    "w-01-0001.RAW-01.MP.COVER.jpg",
+    "w-01-0001.RAW-02.ORIGINAL.dng",
+    "w-01-0001.RAW-02.ORIGINAL.xmp",
+    "w-01-0002.raw-01.cover.jpg",
+    "w-01-0003.jpg",
+  ]
+}
