@@ -6,8 +6,12 @@ import ./helpers { entries_of }
 
 const folders = ["", "x/", "X/", "y/", "it's/"]
 const stems = ["a", "a", "a", "A", "a ", "1.2"]
-const picture_suffixes = [".CR2", ".cr2", ".jpg", ".CR2.jpg", ".MOV"]
-const sidecar_suffixes = [".xmp", ".CR2.xmp", ".jpg.xmp", ".CR2.jpg.xmp"]
+
+const picture_suffixes = [
+  ".CR2", ".cr2", ".jpg", ".CR2.jpg", ".MOV", ".RAW-01.a.jpg", ".RAW-02.dng",
+]
+
+const sidecar_suffixes = [".xmp", ".CR2.xmp", ".jpg.xmp", ".CR2.jpg.xmp", ".RAW-02.dng.xmp"]
 const other_suffixes = [".zip", ".jpg.zip"]
 
 pub data Line { camera: Int?, second: Int?, folder: Text, stem: Text, suffix: Text }

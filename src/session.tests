@@ -819,3 +819,19 @@ test "a phone's raw file and JPEG are one picture, and keep what follows .RAW-" 
     "w-01-0003.jpg",
   ]
 }
+
+test "a shot's files share a base name, however they go on after .RAW-" (seed: u64) {
+  var rng = random.new(seed), lines = List<Text>(), expected = List<Text>()
+  for shot in 1..=4 {
+    stem = "{shot}{["", "é", ".CR2", ".RAW-1", ".RAW-123.a", "RAW-01.a"][rng.below(6)]}"
+    folder = ["", "x.RAW-01.y/"][rng.below(2)]
+    for extension in ["dng", "jpg", "xmp"] {
+      marker = ".{["RAW", "raw", "rAw"][rng.below(3)]}-{rng.below(100).zero_pad(2)}."
+      middle = ["", "ORIGINAL.", "MP.COVER.", "RAW-07.a.", "{"é".repeat(10)}."][rng.below(5)]
+      lines.push("p 14:00:0{shot} {folder}{stem}{marker}{middle}{extension}")
+      expected.push("{folder}w-01-000{shot}{marker}{middle}{extension}")
+    }
+  }
+
+  expect renamed(lines.map(line => line[..])) == expected
+}
