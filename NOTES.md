@@ -25,7 +25,8 @@
 ## Other rules
 **Pictures**
 - Files from one camera with the same stem, stamped within 2 seconds, are one picture, even in different folders. It has the time of its raw file, or else of its image.
-- A stem is the file's name without its last extension, and without any pictures' extensions just before that, as in IMG_1.CR2.xmp or IMG_1.CR2.jpg.xmp. A file with no time that extends a listed file, by adding one extension to a path that has one, has that file's stem.
+- A stem is the file's name without its last extension, and without any pictures' extensions just before that, as in IMG_1.CR2.xmp or IMG_1.CR2.jpg.xmp. A file with no time that extends a listed file, by adding one extension to a path that has one, has that file's stem, unless that leaves it over 32 bytes of extensions.
+- README.md's rule for `.RAW-` comes before the usual one for a stem. Only the first such mark counts, so if it leaves no stem or too many bytes, a later one isn't tried.
 - A sidecar's own time is ignored, and may have a zone. On a line without tabs it still has to be a time or `-`. src/files.stet lists the extensions of sidecars and pictures.
 - A file with no time joins the file that it extends, or else its camera's picture with that stem in its own folder. Failing that, a sidecar or a file with no camera joins the picture beside it. Last comes its camera's picture with that stem in another folder. Only files that have times are looked at, so only they put a picture in a folder. If there's none, it keeps its name, and the reply has a note.
 - A listing is refused if a file could belong to several pictures (as when it's within 2 seconds of two namesakes that are further apart), if a raw file, image or video with no time has a namesake from its camera only in another folder, or if one camera has two times for a stem in one folder.

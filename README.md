@@ -183,6 +183,8 @@ If that's the first question, `SAME B3` means `SAME A2 B3`. Answering with any m
 
 A listing's line is `CAMERA TIME PATH`, in any order of lines. The path is the rest of the line, unquoted. The time is what the camera's clock showed, as in `2026-06-13T14:03:22.25`, with no zone. If the fields are separated by tabs, the camera may have spaces and the time may be Exif's `2026:06:13 14:03:22`. Write `-` for a time or a camera that a companion doesn't have. NOTES.md says how companions are matched. Namesakes from one camera in different folders are different pictures if they're stamped over 2 seconds apart. Up to 60 seconds apart, the reply has a `note` that they may be one.
 
+A picture's files are matched by their stem, which is the name without its extensions. Where a name has `.RAW-`, two digits and a dot, in any case, the stem ends before the first of these, and the rest is kept in the new name. So PXL_1.RAW-01.MP.COVER.jpg and PXL_1.RAW-02.ORIGINAL.dng become w-01-0001.RAW-01.MP.COVER.jpg and w-01-0001.RAW-02.ORIGINAL.dng. If that would leave no stem, or over 32 bytes of extensions, the name is read as usual. Other ways of naming one shot's files differently aren't recognized, so such files get different numbers.
+
 A camera's pictures with one stamp go by frame number, which is the stem's last run of three or more digits, or else the digits that end it. So IMG_0041-2 comes before IMG_0042, and that before IMG_0042-2. The rule can't always be right: with one stamp, 2026-day-100 comes before 2026-day-99. A clue can't overrule it, but listing them with different times does.
 
 A stuck clock leaves only the frame numbers, which can't show whether the counter rolled over: IMG_0001 to IMG_9500 with one stamp are named from IMG_1000, with IMG_0001 to IMG_0999 last. If more than 200 of a camera's pictures have one stamp, a `note` in the reply to the listing says that their order is a guess. With 200 or fewer, there's no such note.

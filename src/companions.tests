@@ -104,6 +104,11 @@ test "a file that's close in time to two others, which aren't close, is a proble
   expect problem_lines(["r5 10:00:00 x/a.MOV", "r5 10:00:03 z/a.CR2", "r5 10:00:02 y/a.JPG"]) == [2]
 }
 
+test "a sidecar whose extensions are too long for the stem of the file that it extends is a problem" {
+  name = "a.RAW-01.{"x".repeat(20)}.dng"
+  expect problem_lines(["p 10:00:00 {name}", "p - {name}.xmp"]) == [2]
+}
+
 test "a sidecar that would be parted from a file with no time is a problem" {
   expect problem_lines(["r5 10:00:00 a.CR2", "z6 - a.NEF", "- - a.NEF.xmp"]) == [3]
   expect problem_lines(["r5 10:00:00 a.CR2", "z6 - a.NEF", "z6 - a.xmp"]) == [3]

@@ -110,6 +110,10 @@ pub fn has_unsafe_character(text: Str) -> Bool {
 fn stem_of(name: Str) -> Str {
   claim name.starts_with(result)
 
+  if find_raw_marker(name) is some(at) and at > 0 and name.size - at <= max_suffix_size {
+    return name[..at]
+  }
+
   var stem = name.cut_last('.').0
   if stem.is_empty() { return name }
 
@@ -119,6 +123,17 @@ fn stem_of(name: Str) -> Str {
     if inner_stem.is_empty() or kind_of(extension) is :other | :sidecar { return stem }
     stem = inner_stem
   }
+}
+
+// A phone may call one shot's files a.RAW-01.COVER.jpg and a.RAW-02.ORIGINAL.dng.
+fn find_raw_marker(name: [u8]) -> Size? {
+  for at in 0..name.size {
+    if name[at..] is ['.', 'R' | 'r', 'A' | 'a', 'W' | 'w', '-', '0'..='9', '0'..='9', '.', ..] {
+      return at
+    }
+  }
+
+  none
 }
 
 fn kind_of(extension: Str) -> Kind {
