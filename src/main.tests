@@ -167,3 +167,26 @@ test "a listing's stems are matched up before its files are grouped" with scenar
       .ends_with("OK 1 picture in 2 files\n")
   })
 }
+
+const silent_too_long = "ERR closing the session was silent for too long\n"
+
+fn start_with_a_clue(connection: Str) {
+  connect(connection)
+  reply = send(connection, listing_request(["a 14:00:00 a.JPG", "b 14:00:00 b.JPG"]) + "SAME a b\n")
+  expect reply.ends_with("OK clue 1 accepted\n")
+}
+
+test "clues outlast ten minutes of silence partway through a request" with scenarios {
+  with_server(() => {
+    for name in ["listing", "line"] { start_with_a_clue(name) }
+    connect("first")
+    for name in ["listing", "first"] { expect send(name, "LISTING\n") == "" }
+    expect send("line", "BEFORE a ") == ""
+
+    wait(630s)
+    expect send("listing", "END\n").starts_with("ERR state")
+    expect send("listing", "CLUES\n") == "clue 1 SAME a.JPG b.JPG\nOK 1 clue\n"
+    expect send("line", "b\n").ends_with("OK clue 2 accepted\n")
+    expect send("first", "") == silent_too_long
+  })
+}
