@@ -190,3 +190,56 @@ test "clues outlast ten minutes of silence partway through a request" with scena
     expect send("first", "") == silent_too_long
   })
 }
+
+// Each is a request that's cut in two, where a client might fall silent.
+const split_requests: List<(Text, Text)> = [
+  ("", "CLUES\n"),
+  ("C", "LUES\n"),
+  ("CLUES\r", "\n"),
+  ("\nHELP\nCLU", "ES\n"),
+  ("LISTING\n", "END\n"),
+  ("LISTING\nc - c.JPG\nc - d", ".JPG\nEND\n"),
+  ("LISTING\n{"x".repeat(3000)}", "\nEND\n"),
+  ("LISTING\nEND\nLISTING\nEN", "D\n"),
+]
+
+test "wherever it falls silent, a session lasts 12 hours with a listing and 10 minutes without"
+    with scenarios {
+  (start, rest) = each(split_requests)
+  has_listing = each(true, false)
+  limit = if has_listing { 12h } else { 10m }
+  with_server(() => {
+    for name in ["back", "gone"] {
+      if has_listing { start_with_a_clue(name) } else { connect(name) }
+      _ = send(name, start)
+    }
+
+    wait(limit - 30s, jumps: 10)
+    expect send("back", "{rest}QUIT\n").ends_with("OK bye\n")
+    wait(60s)
+    expect send("gone", "") == silent_too_long
+  })
+}
+
+fn serve_one_client() -> u8 {
+  _ = listener.serve(
+    "127.0.0.1",
+    scenarios.port,
+    listener.Options { ..talk.options, max_connections: 1 },
+    _ => {},
+    connection => talk.handle_connection(edit connection),
+    talk.send_goodbye,
+  )
+  0
+}
+
+test "a silent session with a listing doesn't lose its place to a newcomer" with scenarios {
+  (start, rest) = each(split_requests)
+  scenarios.run(serve_one_client, () => {
+    start_with_a_clue("a")
+    _ = send("a", start)
+    wait(each(5m, 11h), jumps: 10)
+    expect write_bytes("b", "", 30s).bytes() == "ERR closing the server is full\n"
+    expect send("a", "{rest}CLUES\n").ends_with("clue 1 SAME a.JPG b.JPG\nOK 1 clue\n")
+  })
+}
