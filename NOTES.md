@@ -82,4 +82,4 @@
 **Connections**
 - Nothing outlives a connection, so the server saves nothing and has no accounts.
 - A line has at most 2,048 bytes. Before a listing is accepted, a line that isn't a command closes the connection. After that it's only refused.
-- A session ends after 10 minutes of silence, or 12 hours once it has a listing.
+- A full server turns a newcomer away rather than end a session that has a listing.

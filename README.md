@@ -7,6 +7,8 @@ A TCP server for a photographer whose cameras' clocks disagree. She sends a list
 
 Connect with any line client, such as `nc 127.0.0.1 7070`. A session lasts as long as its connection, and nothing is saved. There's no sign-in or encryption, so listen only where you trust the network.
 
+A session ends after 10 minutes of silence, or 12 hours once it has a listing, even if that's partway through a request. A client that stops reading a long reply for 60 seconds may be dropped, and lose its clues.
+
 ## A session
 Lines marked `>` are the client's.
 
@@ -236,5 +238,5 @@ Both checks are proved to let nothing wrong through. That they pass when they sh
 - That SAME is accepted for every match, which picture a search is about, the order of the searches, and that any match ends the doubt between a search's cameras. These are compared with a slow model too.
 - Which clue an answer gives, which pictures SKIP skips, which pictures NAME's outline shows, where a pause starts a part, and that the names sort in the order of the sequence.
 - The quoting of paths, and the wording of `name` and `search` lines, of conflicts and of all else but the `clock`, `rename` and `reverse` lines. Drawn dialogues are checked against a plain record of their clues and previews.
-- The connection, which carries a session from one request to the next. test/session.py plays a wedding through the built server, and another with NEAR and searches. It renames real files, gathers them in a folder and restores them with the commands above, and runs the largest sizes.
+- The connection, which carries a session from one request to the next, and how long it lasts in silence, which is tested on a simulated clock. test/session.py plays a wedding through the built server, and another with NEAR and searches. It renames real files, gathers them in a folder and restores them with the commands above, and runs the largest sizes.
 - The commands that rename and undo. test/renaming.py runs them in `sh` on real files, damages replies at every place, and checks drawn histories of a folder against a plain record of each file.

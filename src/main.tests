@@ -1,7 +1,7 @@
 // These tests run the real main on a simulated network and clock.
 import tasks
 import server/scenarios { checkpoint, send_sigterm, wait, write_bytes }
-import ./helpers { dated }
+import ./helpers { dated, frames }
 
 fn with_server(scenario: fn()) {
   scenarios.run(main, settings: ["--listen", "127.0.0.1:8090"], scenario)
@@ -241,5 +241,30 @@ test "a silent session with a listing doesn't lose its place to a newcomer" with
     wait(each(5m, 11h), jumps: 10)
     expect write_bytes("b", "", 30s).bytes() == "ERR closing the server is full\n"
     expect send("a", "{rest}CLUES\n").ends_with("clue 1 SAME a.JPG b.JPG\nOK 1 clue\n")
+  })
+}
+
+test "a full server keeps a session that's silent twice in one request" with scenarios {
+  scenarios.run(serve_one_client, () => {
+    start_with_a_clue("a")
+    for line in ["LISTING\n", "c - c.JPG\n"] {
+      expect send("a", line) == ""
+      wait(11h, jumps: 10)
+    }
+
+    expect write_bytes("b", "", 30s).bytes() == "ERR closing the server is full\n"
+    expect send("a", "END\n").starts_with("ERR state")
+  })
+}
+
+test "a client may stop reading a long reply for a minute, and no longer" with scenarios {
+  lines = frames("r5 14:00:00 {"x".repeat(300)}/", 200)
+  pause = each(55s, 65s)
+  with_server(() => {
+    connect("a")
+    _ = send("a", listing_request(lines.map(line => line[..])) + "NAME w\n")
+    _ = write_bytes("a", "CONFIRM\n", 0s)
+    wait(pause)
+    expect send("a", "").ends_with("OK 200 files to rename\n") == (pause < 60s)
   })
 }

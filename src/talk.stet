@@ -22,9 +22,10 @@ const folder_copies_per_file = 6
 // The next clue may take a long search, and hanging up would lose the others.
 const idle_timeout_with_listing = 12h
 
+// With no read_timeout, a session's idle timeout also applies partway through a request.
 pub const options: listener.Options = listener.Options {
   idle_timeout: 10m,
-  read_timeout: 10m,
+  write_timeout: 60s,
   shutdown_timeout: 4s,
   files_per_connection: 0,
   memory_per_connection: 32 << 20,
@@ -71,6 +72,7 @@ fn serve_request(edit connection: Connection, edit session: Session?) -> Bool {
         cores.compute(() => start(listed, unreadable)) else fail listener.EndReason.aborted
       session = started
       connection.idle_timeout = idle_timeout_with_listing
+      connection.evict_when_full = :never
       connection.send(reply)
     }
     :on_listing(request) => {
