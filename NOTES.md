@@ -1,7 +1,6 @@
 # Notes
 
 ## Open questions about the spec
-- What should INTO do with a picture that has two files with one extension, such as card/IMG_1.JPG and backup/IMG_1.JPG? In one folder they'd have one path, so rules 6 and 12 can't both hold. For now that NAME is refused.
 - Should the undo refuse a file that has been saved under one of the new names since the renaming? It can't tell an edit from another file that was saved over it, which rule 14 would have it leave. Editors save sidecars all the time, so for now it counts as an edit, and goes back.
 
 ## Rules that must always hold
