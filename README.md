@@ -72,7 +72,10 @@ Paths in replies are quoted for a POSIX shell. With the reply to CONFIRM saved i
       fail() { printf '%s\n' "$1" >&2; exit 1; }
       there() { [ -e "$1" ] || [ -L "$1" ]; }
       mark() { [ -L "$1" ] || tail -c 65536 <"$1" | cksum; }
-      list=$({ cat reply.txt; echo cut; } | LC_ALL=C awk -v q="'" '
+      next() { IFS= read -r old && IFS= read -r new; }
+      list=$(mktemp) && trap 'rm -f "$list"' EXIT || exit
+      { cat reply.txt; echo cut; } | LC_ALL=C awk -v q="'" '
+        function plain(path) { gsub(q, "", path); gsub(/\\/, q, path); return path }
         /^(rename|reverse) |^OK .* to rename|^r[a-z]*$/ { line[NR] = $0; last = NR; if (!first) first = NR }
         END {
           word = "([-+,./0-9:@A-Z_a-z]|" q "[^" q "]*" q "|\\\\" q ")+"
@@ -84,19 +87,17 @@ Paths in replies are quoted for a POSIX shell. With the reply to CONFIRM saved i
             if (!match(text, "^rename " word " ")) exit 1
             old = substr(text, 8, RLENGTH - 8); new = substr(text, RLENGTH + 1)
             if (new !~ "^" word "$" || line[last - 1 - i] != "reverse " new " " old) exit 1
-            print "each", old, new
+            print plain(old); print plain(new)
           }
-        }') || fail "reply.txt must have exactly one reply to CONFIRM, whole and with plain line ends (not CRLF)"
-      each() {
-        [ -f "$1" ] && [ ! "$1" -ef .last-renaming ] && ! there "$2" &&
-          [ -w "${1%"${1##*/}"}." ] && [ -w "${2%"${2##*/}"}." ] || fail "can't rename $1 to $2"
-      }
-      eval "$list" || exit
-      each() {
-        printf '%s\n' "$1" "$2" "$(mark "$1")" >&3 &&
-          mv -n -- "$1" "$2" && ! there "$1" || fail "stopped at $1"
-      }
-      eval "$list" 3>.last-renaming
+        }' >"$list" || fail "reply.txt must have exactly one reply to CONFIRM, whole and with plain line ends (not CRLF)"
+      while next; do
+        [ -f "$old" ] && [ ! "$old" -ef .last-renaming ] && ! there "$new" &&
+          [ -w "${old%"${old##*/}"}." ] && [ -w "${new%"${new##*/}"}." ] || fail "can't rename $old to $new"
+      done <"$list"
+      while next; do
+        printf '%s\n' "$old" "$new" "$(mark "$old")" >&3 &&
+          mv -n -- "$old" "$new" && ! there "$old" || fail "stopped at $old"
+      done <"$list" 3>.last-renaming
     )
 
 This undoes the last renaming that was begun in this folder, even if it stopped partway, and whatever reply.txt now holds. **It reaches back only one renaming,** and one that was refused doesn't count.
@@ -132,7 +133,7 @@ This undoes the last renaming that was begun in this folder, even if it stopped 
 
 It moves nothing, says why and fails if there's nothing to take back, if another file has an old name that it needs, or if another file has taken a renamed one's place, as when you swap two names by hand. It tells by a checksum of each file's last 64 KB, which is noted too. A file that's dated after the renaming is taken for an edit, and goes back as the file whose name it has. If it refuses a file that you know is right, `touch` that file and run it again.
 
-An old folder that you've removed is made again. If a renamed file is gone, the undo says so and puts back the rest, and you can run it again if the file turns up.
+An old folder that you've removed is made again. If a renamed file is gone, the undo says so and puts back the rest, and you can run it again if the file turns up. With 50,000 files, renaming and undoing each take about two minutes.
 
 ## Gathering the files in one folder
 Each file stays in its own folder, unless NAME ends with `INTO FOLDER`. The names are the same, but the rename list then moves each picture's files straight into FOLDER, and the reverse list moves them back. The replies to NAME and PREVIEW begin with a `folder` line.
