@@ -76,6 +76,7 @@ Paths in replies are quoted for a POSIX shell. With the reply to CONFIRM saved i
       list=$(mktemp) && trap 'rm -f "$list"' EXIT || exit
       { cat reply.txt; echo cut; } | LC_ALL=C awk -v q="'" '
         function plain(path) { gsub(q, "", path); gsub(/\\/, q, path); return path }
+        # Spans all that is from CONFIRM, even half a keyword. The "cut" spoils a line with no end.
         /^(rename|reverse) |^OK .* to rename|^r[a-z]*$/ { line[NR] = $0; last = NR; if (!first) first = NR }
         END {
           word = "([-+,./0-9:@A-Z_a-z]|" q "[^" q "]*" q "|\\\\" q ")+"
@@ -131,7 +132,7 @@ This undoes the last renaming that was begun in this folder, even if it stopped 
       [ "$keep" ] || rm .last-renaming
     )
 
-It moves nothing, says why and fails if there's nothing to take back, if another file has an old name that it needs, or if another file has taken a renamed one's place, as when you swap two names by hand. It tells by a checksum of each file's last 64 KB, which is noted too. A file that's dated after the renaming is taken for an edit, and goes back as the file whose name it has. If it refuses a file that you know is right, `touch` that file and run it again.
+It moves nothing, says why and fails if there's nothing to take back, if another file has an old name that it needs, or if another file has taken a renamed one's place, as when you swap two names by hand. It knows each file by a checksum of its last 64 KB. A file that's dated after the renaming is taken for an edit, and goes back as the file whose name it has. If it refuses a file that you know is right, `touch` that file and run it again.
 
 An old folder that you've removed is made again. If a renamed file is gone, the undo says so and puts back the rest, and you can run it again if the file turns up. With 50,000 files, renaming and undoing each take about two minutes.
 
