@@ -151,7 +151,7 @@ Each file stays in its own folder, unless NAME ends with `INTO FOLDER`. The name
 
 **Make the folder yourself before you rename,** as with `mkdir -p day/all`. It may be one that some of your files are already in. A file that keeps its name stays where it is. Each NAME replaces the last, so give INTO each time.
 
-FOLDER is one word, follows the rules in NOTES.md for a listed path, and may end in `/`. NAME gets `ERR taken` if a listed file is in the folder's way, or if two of a picture's files would get one path, as card/IMG_1.JPG and backup/IMG_1.JPG would. For such a picture, leave out INTO, or connect again and list only one of the two.
+FOLDER is one word, follows the rules in NOTES.md for a listed path, and may end in `/`. NAME gets `ERR taken` if a listed file has the path of the folder or of one that it's in, or if two of a picture's files would get one path, as card/IMG_1.JPG and backup/IMG_1.JPG would. For such a picture, leave out INTO, or connect again and list only one of the two.
 
 ## The protocol
 A request is a line of UTF-8, with words quoted as in a shell. Each line of a reply begins with a keyword, and the last begins with `OK` or `ERR CODE`. A refused request changes nothing. The codes are `unknown`, `usage`, `state`, `limit`, `listing`, `picture`, `clue`, `conflict`, `taken` and `closing`.
