@@ -46,3 +46,20 @@ test "INTO and a folder come last, and INTO can still be a prefix or a folder" {
   wrong = each("NAME INTO a", "NAME w IN a", "NAME w 1h IN a", "NAME w 1h INTO", "NAME w 0s INTO a")
   expect parse(wrong) fails Refusal { code: :usage, .. }
 }
+
+test "HELP has a line for each command, and one for SAME B" {
+  lines = help()
+  expect lines.size == 17 and lines.all(line => line.starts_with("help "))
+  expect lines[2] == "help SAME B                B shows the moment that's searched for"
+}
+
+test "a refusal is about the first word that's wrong" {
+  (line, message): (Str, Str) = each(
+    ("SAME a b 1s 1s", "expected SAME [A B [WITHIN]]"),
+    ("NAME a/b 0s INTO ..", naming.prefix_rule),
+    ("NAME w 0s INTO ..", "expected NAME PREFIX [PAUSE] [INTO FOLDER]"),
+    ("NAME w 1h INTO ..", "the folder has an empty part, or a . or .."),
+  )
+  reply = "{parse(line)}" catch refusal { refusal.reply() }
+  expect reply == "ERR usage {message}\n"
+}

@@ -83,3 +83,16 @@ test "notes are about changed clocks, stuck clocks, namesakes and then kept name
   expect shown.map(line => line.cut(':').0)
     == ["note line 205", "note line 4", "note line 3", "note line 1"]
 }
+
+test "of the notes about changed clocks, the last camera's comes first" {
+  shown = notes_shown([
+    "a 14:00:05 A_001.JPG",
+    "a 14:00:00 A_002.JPG",
+    "b 14:00:05 B_001.JPG",
+    "b 14:00:00 B_002.JPG",
+  ])
+  expect shown.map(line => line.cut_text(" than").0) == [
+    "note line 3: B_001.JPG has an earlier frame number",
+    "note line 1: A_001.JPG has an earlier frame number",
+  ]
+}

@@ -835,3 +835,65 @@ test "a shot's files share a base name, however they go on after .RAW-" (seed: u
 
   expect renamed(lines.map(line => line[..])) == expected
 }
+
+test "a name in use is reported first, then a file in the folder's way, then two files on one path" {
+  var session = Session(listing_of([
+    "a 14:00:00 x/a.CR3",
+    "a 14:00:00 y/a.CR3",
+    "a 14:00:00 z/a.CR3",
+    "- - w-01-0001.txt",
+    "- - all",
+  ]))
+  expect session.say("NAME w INTO all")
+    == "ERR taken w-01-0001.txt already has one of these names; choose another prefix\n"
+  expect session.say("NAME v INTO all") == "ERR taken all is a listed file; choose another folder\n"
+  expect session.say("NAME v INTO day")
+    == "ERR taken x/a.CR3 and y/a.CR3"
+      + " would have one path in that folder; leave out INTO, or list only one of them\n"
+  expect session.say("NAME v").ends_with("CONFIRM accepts\n")
+}
+
+// The stray's stem isn't a base name, as in the test of names that would overwrite a file.
+test "two files on one path are reported even if a listed file has it too, as no prefix would help" {
+  var session = Session(listing_of([
+    "a 14:00:00 x/a.tiff.jpg",
+    "a 14:00:00 y/a.tiff.jpg",
+    "- - all/w-01-0001.ti\u{fb00}.jpg",
+  ]))
+  expect session.say("NAME w INTO all").starts_with("ERR taken y/a.tiff.jpg and x/a.tiff.jpg would")
+}
+
+test "a phone's picture is called by what comes before .RAW-, and its raw file stands for it" {
+  lines: List<Str> = [
+    "p 14:00:00 PXL_102.RAW-01.COVER.jpg",
+    "p 14:00:00 PXL_101.RAW-01.COVER.jpg",
+    "p 14:00:00 PXL_101.RAW-02.ORIGINAL.dng",
+    "- - PXL_101.RAW-02.ORIGINAL.dng.xmp",
+    "r5 15:00:00 IMG_1.CR3",
+  ]
+  var session = Session(listing_of(lines))
+  expect session.introduce().ends_with("\nOK 3 pictures in 5 files\n")
+  _ = session.say("SAME pxl_101 IMG_1")
+  expect session.lines("CLUES", "clue") == ["clue 1 SAME PXL_101.RAW-02.ORIGINAL.dng IMG_1.CR3"]
+  expect session.say("FIND PXL_101.RAW-01.COVER").starts_with("ERR picture")
+
+  _ = session.say("NAME w")
+  expect session.lines("CONFIRM", "rename") == [
+    "rename PXL_101.RAW-02.ORIGINAL.dng w-01-0001.RAW-02.ORIGINAL.dng",
+    "rename PXL_101.RAW-01.COVER.jpg w-01-0001.RAW-01.COVER.jpg",
+    "rename PXL_101.RAW-02.ORIGINAL.dng.xmp w-01-0001.RAW-02.ORIGINAL.dng.xmp",
+    "rename PXL_102.RAW-01.COVER.jpg w-01-0002.RAW-01.COVER.jpg",
+    "rename IMG_1.CR3 w-01-0003.CR3",
+  ]
+}
+
+test "a sidecar's backup is refused under the wrong camera, and follows it under none" {
+  lines: List<Str> = ["r5 14:00:00 r5/IMG_1.CR3", "r6 14:01:00 r6/IMG_1.CR3", "r5 - r6/IMG_1.xmp"]
+  expect renamed(lines + ["- - r6/IMG_1.xmp.bak"])[1..]
+    == ["r6/w-01-0002.CR3", "r6/w-01-0002.xmp", "r6/w-01-0002.xmp.bak"]
+
+  listed = entries_of(lines + ["r5 - r6/IMG_1.xmp.bak"])
+  reply = Session(Listing(listed, [])).introduce() catch refusal { refusal.reply() }
+  expect reply.starts_with("problem line 4: r6/IMG_1.xmp.bak would be parted from r6/IMG_1.xmp;")
+  expect reply.ends_with("\nERR listing 1 problem; send the whole listing again\n")
+}

@@ -18,6 +18,8 @@ TWO_PICTURES = [
 ]
 AS_LISTED = {line.split()[2]: line.split()[2] for line in TWO_PICTURES}
 GATHERED = dict(zip([f"all/w-01-000{n}.{kind}" for n in [1, 2] for kind in ["CR3", "xmp"]], AS_LISTED))
+RAW_FILES = [line for line in TWO_PICTURES if line.endswith(".CR3")]
+RAW_AS_LISTED = {path: path for path in AS_LISTED if path.endswith(".CR3")}
 
 
 def confirmed(session, name="NAME w INTO all"):
@@ -25,12 +27,12 @@ def confirmed(session, name="NAME w INTO all"):
     return text_of(session.send("CONFIRM"))
 
 
-def two_pictures(name):
+def two_pictures(name, lines=TWO_PICTURES):
     """Returns a folder with the files and a saved reply, and the session that gave the reply."""
     folder, session = Path(name), Session()
-    make_files(folder, AS_LISTED)
+    make_files(folder, [line.split()[2] for line in lines])
     (folder / "all").mkdir()
-    session.send(listing(TWO_PICTURES))
+    session.send(listing(lines))
     save(folder, confirmed(session))
     return folder, session
 
@@ -77,6 +79,40 @@ def undo_after_moving_some_back():
     for kind in ["CR3", "xmp"]:
         (folder / f"all/w-01-0002.{kind}").rename(folder / f"r6/IMG_7.{kind}")
     assert succeeds(UNDO, folder) and files_in(folder) == AS_LISTED
+
+
+def undo_another_file_only_once_it_is_touched():
+    folder, _ = two_pictures("touched", RAW_FILES)
+    assert succeeds(RENAME, folder)
+    other = folder / "all/w-01-0001.CR3"
+    other.write_text("other")
+    os.utime(other, (1e9, 1e9))
+    assert refusal(UNDO, folder) == "all/w-01-0001.CR3 isn't the file that was r5/IMG_1.CR3\n"
+    other.touch()
+    assert succeeds(UNDO, folder) and files_in(folder) == {**RAW_AS_LISTED, "r5/IMG_1.CR3": "other"}
+
+
+def undo_again_when_a_file_turns_up():
+    folder, _ = two_pictures("turns-up", RAW_FILES)
+    assert succeeds(RENAME, folder)
+    away = (folder / "all/w-01-0002.CR3").rename("turns-up.CR3")
+    shell = run(UNDO, folder)
+    assert (shell.returncode, shell.stderr) == (0, "couldn't put back all/w-01-0002.CR3 as r6/IMG_7.CR3\n")
+    assert files_in(folder) == {"r5/IMG_1.CR3": "r5/IMG_1.CR3"}
+    away.rename(folder / "all/w-01-0002.CR3")
+    assert succeeds(UNDO, folder) and files_in(folder) == RAW_AS_LISTED
+    assert "nothing to take back" in refusal(UNDO, folder)
+
+
+def move_a_link_and_not_its_target():
+    folder, _ = two_pictures("link", RAW_FILES)
+    link = folder / "r5/IMG_1.CR3"
+    link.rename(folder / "r5/real")
+    link.symlink_to("real")
+    assert succeeds(RENAME, folder) and os.readlink(folder / "all/w-01-0001.CR3") == "real"
+    assert os.listdir(folder / "r5") == ["real"]
+    assert succeeds(UNDO, folder) and os.readlink(link) == "real"
+    assert files_in(folder) == {**RAW_AS_LISTED, "r5/real": "r5/IMG_1.CR3"}
 
 
 def stop_at_a_name_that_is_taken_meanwhile():
@@ -331,6 +367,7 @@ def drawn_histories():
 
 def main():
     tests = [undo_after_saving_another_reply, undo_too_soon_in_the_way_and_twice, undo_after_moving_some_back]
+    tests += [undo_another_file_only_once_it_is_touched, undo_again_when_a_file_turns_up, move_a_link_and_not_its_target]
     tests += [stop_at_a_name_that_is_taken_meanwhile, rename_only_what_can_be_undone, never_overwrite_a_broken_link]
     tests += [refuse_a_damaged_reply, rename_from_a_whole_session, damage_plain_names, damage_quoted_names]
     tests += [accept_every_character, rename_on_a_changed_disk, drawn_histories]
