@@ -37,7 +37,7 @@ test "the range that's shown holds a clock's real error" (seed: u64) {
     true_times["{i}.JPG"] = at
   }
 
-  listed = listing_of(lines.map(line => line[..]))
+  listed = listing_of(lines)
   error_of = Map.of(listed.cameras, name => (name, errors[name.to_int() else panic("a number")]))
   var known = Evidence(listed)
   for _ in 0..8 {

@@ -3,13 +3,13 @@ import ./crowded
 import ./helpers { entries_of }
 
 // Returns each picture's paths, joined by spaces.
-fn pictures(lines: [Str]) -> List<Text> {
+fn pictures(lines: [Text]) -> List<Text> {
   grouping = group(entries_of(lines))
   expect grouping.problems.is_empty()
   grouping.groups.map(each => each.entries.map(entry => entry.file.path()).join(" "))
 }
 
-fn problem_lines(lines: [Str]) -> List<Int> {
+fn problem_lines(lines: [Text]) -> List<Int> {
   group(entries_of(lines)).problems.map(problem => problem.line)
 }
 
@@ -66,8 +66,7 @@ test "a camera's own files are always put back together" (shots: List<Shot>, see
 
   var rng = random.new(seed)
   rng.shuffle(edit lines)
-  expect pictures(lines.map(line => line[..])).sorted()
-    == expected.map(paths => paths.join(" ")).sorted()
+  expect pictures(lines).sorted() == expected.map(paths => paths.join(" ")).sorted()
 }
 
 test "a sidecar that's listed under the wrong camera stays with the raw file beside it" {

@@ -44,7 +44,7 @@ pub fn entries_from(lines: [Line]) -> List<Entry> {
     "{camera} {time} {line.path()}"
   })
 
-  entries_of(texts.map(text => text[..]))
+  entries_of(texts)
 }
 
 // Returns the sorted paths of each picture, or none if the listing has to be refused.

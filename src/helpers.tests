@@ -2,7 +2,7 @@ import ./entries { Entry }
 import ./listing { Listing }
 
 // Parses a listing whose times are all on one day, as in "r5 14:03:22 IMG_1.CR2".
-pub fn entries_of(lines: [Str]) -> List<Entry> {
+pub fn entries_of(lines: [Text]) -> List<Entry> {
   var parsed = List<Entry>()
   for i, line in lines { parsed.push(entries.parse(i + 1, dated(line))) }
   entries.with_shared_stems(parsed)
@@ -19,4 +19,4 @@ pub fn frames(start: Str, count: Size) -> List<Text> {
   List.filled_by(count, i => "{start}IMG_{(i + 1).zero_pad(4)}.JPG")
 }
 
-pub fn listing_of(lines: [Str]) -> Listing { Listing(entries_of(lines), []) }
+pub fn listing_of(lines: [Text]) -> Listing { Listing(entries_of(lines), []) }

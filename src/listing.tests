@@ -35,7 +35,7 @@ test "a listing needs a picture, and has a limit on cameras" {
   expect listing_of(["r5 - a.xmp"]) fails Refusal { code: :listing, .. }
 
   lines = List.filled_by(33, i => "c{i} 10:00:00 {i}.JPG")
-  listed = entries_of(lines.map(line => line[..]))
+  listed = entries_of(lines)
   expect Listing(listed[..32], []).cameras.size == 32
   expect Listing(listed, []) fails Refusal { code: :limit, .. }
 }
@@ -66,9 +66,7 @@ test "a listed file's path finds the picture that has that file, or else none" (
 
 const parted_pair: List<Text> = ["a 14:00:00 raw/IMG_0007.CR3", "a 14:00:03 jpg/IMG_0007.JPG"]
 
-fn notes_shown(lines: [Text]) -> List<Text> {
-  describe("note", listing_of(lines.map(line => line[..])).notes)
-}
+fn notes_shown(lines: [Text]) -> List<Text> { describe("note", listing_of(lines).notes) }
 
 test "files that keep their names don't crowd out a note about a namesake" {
   shown = notes_shown(List.filled_by(25, i => "a - s{i + 1}.xmp") + parted_pair)

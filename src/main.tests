@@ -16,11 +16,11 @@ fn connect(connection: Str) {
   expect send(connection, "") == "OK camera clock renaming session; HELP lists the commands\n"
 }
 
-fn listing_request(lines: [Str]) -> Text {
+fn listing_request(lines: [Text]) -> Text {
   "LISTING\n" + lines.map(line => "{dated(line)}\n").join("") + "END\n"
 }
 
-const wedding: List<Str> = [
+const wedding: List<Text> = [
   "r5 14:00:00 r5/IMG_1.CR3",
   "r5 14:00:00 r5/IMG_1.JPG",
   "r5 - r5/IMG_1.xmp",
@@ -262,7 +262,7 @@ test "a client may stop reading a long reply for a minute, and no longer" with s
   pause = each(55s, 65s)
   with_server(() => {
     connect("a")
-    _ = send("a", listing_request(lines.map(line => line[..])) + "NAME w\n")
+    _ = send("a", listing_request(lines) + "NAME w\n")
     _ = write_bytes("a", "CONFIRM\n", 0s)
     wait(pause)
     expect send("a", "").ends_with("OK 200 files to rename\n") == (pause < 60s)

@@ -47,7 +47,7 @@ test "a match may be a whole second away, and no more" {
 test "a clue about one picture of a burst rules out those beyond it" {
   burst = List.filled_by(5, i => "b 11:00:00 b{i}.JPG")
   lines = burst + ["a 10:00:00 a1.JPG", "c 12:00:00 c1.JPG", "c 12:00:02 c2.JPG"]
-  var known = Evidence(listing_of(lines.map(line => line[..])))
+  var known = Evidence(listing_of(lines))
 
   // The third of the burst is over a second from a1, on one side or the other.
   (same, earlier, later, expected): (Size, Size, Size, List<Size>) =

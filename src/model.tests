@@ -20,7 +20,7 @@ pub fn listing_from(shots: [Shot; 8]) -> Listing {
     "c{shots[i].camera} 10:00:{(at / 2).zero_pad(2)}.{at % 2 * 5} I_{i}.CR2"
   })
 
-  listing_of(lines.map(line => line[..]))
+  listing_of(lines)
 }
 
 pub fn clue_from(number: Int, hint: Hint) -> Clue {
@@ -99,7 +99,7 @@ pub fn draw_evidence(edit rng: random.Rng, seconds: Size) -> Evidence {
     "c{rng.below(4)} 10:00:{rng.below(seconds).zero_pad(2)}{fraction} I_{i}.CR2"
   })
 
-  var known = Evidence(listing_of(lines.map(line => line[..])))
+  var known = Evidence(listing_of(lines))
   for _ in 0..8 {
     within = rng.below(seconds) * 500_000
     relations: List<Relation> = [:before, :same(within), :near(within)]

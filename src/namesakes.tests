@@ -54,6 +54,6 @@ test "each picture's note names its camera's nearest namesake in the minute befo
     "c{shot.camera} {time} {shot.line}/{shot.stem}.JPG"
   })
 
-  notes = listing_of(lines.map(line => line[..])).notes
+  notes = listing_of(lines).notes
   expect notes.map(note => (note.line, "{note.text.cut_text(" but").0}")) == expected
 }

@@ -25,8 +25,7 @@ test "cameras interleave by their corrected clocks, and a long pause starts a pa
 test "names still sort when the numbers outgrow their usual widths" {
   lines =
     List.filled_by(10_000, i => "a 10:{(i / 1000).zero_pad(2)}:00.{(i % 1000).zero_pad(3)} {i}.JPG")
-  bases =
-    Plan(Evidence(listing_of(lines.map(line => line[..]))), "w", 1).slots.map(slot => slot.base)
+  bases = Plan(Evidence(listing_of(lines)), "w", 1).slots.map(slot => slot.base)
   expect bases.is_sorted() and bases[0] == "w-00001-00001" and bases[9999] == "w-10000-10000"
 }
 

@@ -88,7 +88,7 @@ test "truthful answers soon put a whole day in order" {
     true_ms["{i}.JPG"] = ms
   }
 
-  listed = listing_of(lines.map(line => line[..]))
+  listed = listing_of(lines)
   truth = List.filled_by(300, i => true_ms[listed.label(i)])
   var known = Evidence(listed)
   while survey(known, Set()).questions.first() is some(asked) {
@@ -106,7 +106,7 @@ test "truthful answers soon put a whole day in order" {
 
 test "a skip moves to another part of the day" {
   lines = List.filled_by(100, i => "c{i / 50} 10:{(i % 50).zero_pad(2)}:00 {i}.JPG")
-  known = Evidence(listing_of(lines.map(line => line[..])))
+  known = Evidence(listing_of(lines))
   expect survey(known, Set()).questions[0].first == 25
   expect survey(known, Set.of([25, 75])).questions[0].first == 44
 }

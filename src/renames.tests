@@ -23,7 +23,7 @@ fn apply(edit disk: Map<Text, Text>, renames: [Rename]) {
 
 test "renaming loses no file, and the reverse list restores every name" (lines: [Line; 4]) {
   texts = lines.map(line => "c{line.camera} 10:0{line.minute}:00 {line.path()}")
-  listed = Listing(entries_of(texts.map(text => text[..])), []) catch _ { return }
+  listed = Listing(entries_of(texts), []) catch _ { return }
   plan = Plan(Evidence(listed), "w", 3600_000_000) catch _ { return }
   original = Map.of(lines, line => (line.path().lower_ascii(), line.path()))
 

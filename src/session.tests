@@ -188,7 +188,7 @@ test "names that would overwrite a file are refused, and the session keeps its c
 }
 
 test "a stuck clock gets a note on the picture that's named first, and its order is left alone" {
-  var session = Session(listing_of(frames("a 14:00:00 ", 9500).map(line => line[..])))
+  var session = Session(listing_of(frames("a 14:00:00 ", 9500)))
   expect session.introduce().lines().filter(line => line.starts_with("note ")) == [
     "note line 1000: IMG_1000.JPG is the first of 9,500 pictures with the same time;"
       + " the clock may be stuck, so their order is a guess",
@@ -372,7 +372,7 @@ test "whatever their extensions, files that extend a picture's are renamed with 
   }
 
   rng.shuffle(edit lines)
-  listed = entries_of(lines.map(line => line[..]))
+  listed = entries_of(lines)
   expect_still_extended(listed, new_paths(listed))
 }
 
@@ -419,7 +419,7 @@ fn without_questions(reply: Str) -> Text {
 }
 
 // Camera b is about an hour ahead, and both shot a burst ten minutes in.
-const close_calls: List<Str> = [
+const close_calls: List<Text> = [
   "a 14:00:00 A1.JPG",
   "a 14:10:00 A2.JPG",
   "a 14:10:00 A3.JPG",
@@ -521,7 +521,7 @@ fn Session.questions(edit self, line: Str) -> List<Text> {
     .map(each => "{each.cut_text(" BEFORE,").0.trim_suffix(" SAME PICTURE or SKIP?")}")
 }
 
-const third_camera: List<Str> = ["c 13:00:00 C1.JPG", "c 13:10:00 C2.JPG", "c 13:20:00 C3.JPG"]
+const third_camera: List<Text> = ["c 13:00:00 C1.JPG", "c 13:10:00 C2.JPG", "c 13:20:00 C3.JPG"]
 
 test "searches come after the questions about order, by their cameras" {
   var session = Session(listing_of(close_calls + third_camera))
@@ -607,7 +607,7 @@ test "SKIP moves a search to another scene, whose pictures can still be matches"
 test "SKIP takes a search's own camera for 10 seconds each way, and keeps naming mode" {
   times = ["09.999", "10", "20", "20", "20", "30", "30.001"]
   lines = List.filled_by(7, i => "a 10:00:{times[i]} a{i}.JPG") + ["b 10:00:20 b.JPG"]
-  var session = Session(listing_of(lines.map(line => line[..])))
+  var session = Session(listing_of(lines))
   expect session.questions("NEAR a0 b")[0].starts_with("search a2.JPG ")
   _ = session.say("NAME w")
   expect session.questions("SKIP")[0].starts_with("search a0.JPG ")
@@ -759,7 +759,7 @@ test "a crowded listing is gathered under its usual names, unless two of them ar
 }
 
 // The new paths after NAME w, in the order of the lines.
-fn renamed(lines: [Str]) -> List<Text> {
+fn renamed(lines: [Text]) -> List<Text> {
   listed = entries_of(lines)
   paths = new_paths(listed)
   listed.map(entry => paths[entry.file.path()])
@@ -775,7 +775,7 @@ test "a sidecar under the wrong camera stays with the picture beside it, and not
 }
 
 test "a sidecar that's beside two other cameras' pictures needs one of those cameras" {
-  pictures: List<Str> = [
+  pictures: List<Text> = [
     "r5 14:00:00 r5/IMG_1.CR3",
     "r6 14:01:00 x/IMG_1.CR3",
     "z6 14:02:00 x/IMG_1.NEF",
@@ -803,7 +803,7 @@ test "a sidecar that's beside a picture gets a base name from that folder" (seed
 }
 
 test "a phone's raw file and JPEG are one picture, and keep what follows .RAW-" {
-  lines: List<Str> = [
+  lines: List<Text> = [
     "p 14:00:00 PXL_20260613_140000123.RAW-01.MP.COVER.jpg",
     "p 14:00:00 PXL_20260613_140000123.RAW-02.ORIGINAL.dng",
     "p - PXL_20260613_140000123.RAW-02.ORIGINAL.xmp",
@@ -833,7 +833,7 @@ test "a shot's files share a base name, however they go on after .RAW-" (seed: u
     }
   }
 
-  expect renamed(lines.map(line => line[..])) == expected
+  expect renamed(lines) == expected
 }
 
 test "a name in use is reported first, then a file in the folder's way, then two files on one path" {
@@ -864,7 +864,7 @@ test "two files on one path are reported even if a listed file has it too, as no
 }
 
 test "a phone's picture is called by what comes before .RAW-, and its raw file stands for it" {
-  lines: List<Str> = [
+  lines: List<Text> = [
     "p 14:00:00 PXL_102.RAW-01.COVER.jpg",
     "p 14:00:00 PXL_101.RAW-01.COVER.jpg",
     "p 14:00:00 PXL_101.RAW-02.ORIGINAL.dng",
@@ -888,7 +888,7 @@ test "a phone's picture is called by what comes before .RAW-, and its raw file s
 }
 
 test "a sidecar's backup is refused under the wrong camera, and follows it under none" {
-  lines: List<Str> = ["r5 14:00:00 r5/IMG_1.CR3", "r6 14:01:00 r6/IMG_1.CR3", "r5 - r6/IMG_1.xmp"]
+  lines: List<Text> = ["r5 14:00:00 r5/IMG_1.CR3", "r6 14:01:00 r6/IMG_1.CR3", "r5 - r6/IMG_1.xmp"]
   expect renamed(lines + ["- - r6/IMG_1.xmp.bak"])[1..]
     == ["r6/w-01-0002.CR3", "r6/w-01-0002.xmp", "r6/w-01-0002.xmp.bak"]
 

@@ -1,9 +1,9 @@
 import random
 import ./helpers { frames, listing_of }
 
-fn in_order(lines: [Str]) -> List<Picture> { listing_of(lines).pictures }
+fn in_order(lines: [Text]) -> List<Picture> { listing_of(lines).pictures }
 
-fn stems(lines: [Str]) -> Text {
+fn stems(lines: [Text]) -> Text {
   in_order(lines).map(picture => picture.files[0].stem).join(" ")
 }
 
@@ -91,7 +91,7 @@ test "however they're listed, pictures come out as their cameras shot them" (see
   }
 
   rng.shuffle(edit lines)
-  listed = listing_of(lines.map(line => line[..]))
+  listed = listing_of(lines)
   rolls = listed.pictures
     .chunks_by(picture => picture.camera)
     .map(roll => roll.map(picture => picture.files[0].path()))
@@ -127,7 +127,7 @@ test "there's a note just when photos or videos come out of shooting order" (see
     lines.push("r5 10:{(clock / 60).zero_pad(2)}:{(clock % 60).zero_pad(2)} {name}")
   }
 
-  listed = listing_of(lines.map(line => line[..]))
+  listed = listing_of(lines)
   are_in_order = ["IMG_", "MVI_"].all(
     start => listed.pictures
       .filter(picture => picture.files[0].stem.starts_with(start))
@@ -138,23 +138,27 @@ test "there's a note just when photos or videos come out of shooting order" (see
 }
 
 test "a clock that was reset is noticed on a day when the counter rolled over" {
-  reset = ["r5 10:00:00 I_8500.CR2", "r5 00:00:10 I_9999.CR2", "r5 00:01:00 I_0001.CR2"]
+  reset: List<Text> = ["r5 10:00:00 I_8500.CR2", "r5 00:00:10 I_9999.CR2", "r5 00:01:00 I_0001.CR2"]
   expect find_step_back(in_order(reset))?.line == 1
 }
 
 test "videos that share the photos' counter may be far from its rollover" {
-  day = ["r5 10:00:00 MVI_8500.MP4", "r5 11:00:00 I_9999.CR2", "r5 11:00:01 I_0001.CR2"]
+  day: List<Text> = ["r5 10:00:00 MVI_8500.MP4", "r5 11:00:00 I_9999.CR2", "r5 11:00:01 I_0001.CR2"]
   expect find_step_back(in_order(day + ["r5 12:00:00 MVI_1500.MP4"])) is none
 }
 
 test "a burst follows its frame numbers when an import has added to its names" {
-  burst = ["a 14:00:00 IMG_0043-2.CR3", "a 14:00:00 IMG_0041-2.CR3", "a 14:00:00 IMG_0042-2.CR3"]
+  burst: List<Text> = [
+    "a 14:00:00 IMG_0043-2.CR3",
+    "a 14:00:00 IMG_0041-2.CR3",
+    "a 14:00:00 IMG_0042-2.CR3",
+  ]
   expect stems(burst) == "IMG_0041-2 IMG_0042-2 IMG_0043-2"
   expect listing_of(burst).notes.is_empty()
 }
 
 test "pictures with one frame number go by the number that was added to it" {
-  burst = [
+  burst: List<Text> = [
     "a 14:00:00 IMG_0042-2.CR3",
     "a 14:00:00 IMG_0043-Edit.TIF",
     "a 14:00:00 IMG_0042 (1).CR3",
@@ -166,7 +170,11 @@ test "pictures with one frame number go by the number that was added to it" {
 }
 
 test "a counter rolls over even if something was added after it" {
-  burst = ["a 14:00:00 IMG_0001-2.CR3", "a 14:00:00 IMG_9999-2.CR3", "a 14:00:00 IMG_9998.CR3"]
+  burst: List<Text> = [
+    "a 14:00:00 IMG_0001-2.CR3",
+    "a 14:00:00 IMG_9999-2.CR3",
+    "a 14:00:00 IMG_9998.CR3",
+  ]
   expect stems(burst) == "IMG_9998 IMG_9999-2 IMG_0001-2"
   expect listing_of(burst).notes.is_empty()
 }
@@ -207,7 +215,7 @@ test "with one frame number and one added number, a burst follows the listing" {
 }
 
 test "a frame that follows a rollover isn't taken for the one that's 10000 higher" {
-  burst = ["a 14:00:00 I_9999.CR2", "a 14:00:00 I_0001.CR2", "a 14:00:00 I_10001.CR2"]
+  burst: List<Text> = ["a 14:00:00 I_9999.CR2", "a 14:00:00 I_0001.CR2", "a 14:00:00 I_10001.CR2"]
   expect stems(burst) == "I_9999 I_0001 I_10001"
   expect stems(burst.reversed()) == "I_9999 I_0001 I_10001"
 }
@@ -220,12 +228,12 @@ test "where frame numbers differ, the order of the listing changes nothing" (see
 
   var lines =
     numbers.map(number => "a 14:00:00 I_{number.zero_pad(4)}{draw_additions(edit rng)[0]}.CR2")
-  first = stems(lines.map(line => line[..]))
+  first = stems(lines)
   rng.shuffle(edit lines)
-  expect stems(lines.map(line => line[..])) == first
+  expect stems(lines) == first
 }
 
-fn notes(lines: [Text]) -> List<Remark> { listing_of(lines.map(line => line[..])).notes }
+fn notes(lines: [Text]) -> List<Remark> { listing_of(lines).notes }
 
 test "a clock may be stuck if more than 200 pictures have one stamp" {
   expect notes(frames("a 14:00:00 ", 200)).is_empty()
