@@ -1,3 +1,4 @@
+import ./disk { PlainDisk }
 import ./evidence { Evidence }
 import ./helpers { entries_of, listing_of }
 
@@ -12,37 +13,24 @@ data Line { camera: Two, minute: Two, folder: Two, stem: Four, suffix: Four }
 
 fn Line.path(self) -> Text { "{folders[@folder]}{stems[@stem]}{suffixes[@suffix]}" }
 
-// Carries out renames on a disk that ignores case. Each file's contents are its first path.
-fn apply(edit disk: Map<Text, Text>, renames: [Rename]) {
-  for rename in renames {
-    contents = disk.swap_remove(rename.from.path().lower_ascii()) else panic("no such file")
-    expect not disk.has(rename.to.path().lower_ascii())
-    disk[rename.to.path().lower_ascii()] = contents
-  }
-}
-
 test "renaming loses no file, and the reverse list restores every name" (lines: [Line; 4]) {
   texts = lines.map(line => "c{line.camera} 10:0{line.minute}:00 {line.path()}")
   listed = Listing(entries_of(texts), []) catch _ { return }
   plan = Plan(Evidence(listed), "w", 3600_000_000) catch _ { return }
-  original = Map.of(lines, line => (line.path().lower_ascii(), line.path()))
+  original = PlainDisk(lines.map(line => line.path()))
 
   var disk = copy original
   renames = forward(listed, plan)
-  apply(edit disk, renames)
+  for each in renames { disk.move(each.from.path(), each.to.path()) }
   expect renames.size + listed.strays.size == lines.size
 
   for slot in plan.slots {
-    bearers = disk.filter_map((path, contents) => if path.contains(slot.base) {
-      "{contents}"
-    } else {
-      none
-    })
-
-    expect bearers.sorted() == listed.pictures[slot.picture].files.map(file => file.path()).sorted()
+    bearers = disk.files.values().filter(file => file.path.lower_ascii().contains(slot.base))
+    expect bearers.map(file => file.first_path).sorted()
+      == listed.pictures[slot.picture].files.map(file => file.path()).sorted()
   }
 
-  apply(edit disk, backward(renames))
+  for each in backward(renames) { disk.move(each.from.path(), each.to.path()) }
   expect disk == original
 }
 

@@ -1,6 +1,7 @@
 import random
 import shlex
 import ./crowded
+import ./disk { PlainDisk }
 import ./entries { Entry }
 import ./helpers { entries_of, frames, listing_of }
 
@@ -208,15 +209,6 @@ fn fields(reply: Str, keyword: Str) -> List<List<Text>> {
   })
 }
 
-// Carries out a list on a disk that ignores case, and holds each file's name and first name.
-fn carry_out(edit disk: Map<Text, (Text, Text)>, pairs: [List<Text>]) {
-  for pair in pairs {
-    (name, first_name) = disk.swap_remove(pair[0].lower_ascii()) else panic("no such file")
-    expect name == pair[0] and not disk.has(pair[1].lower_ascii())
-    disk[pair[1].lower_ascii()] = (pair[1], first_name)
-  }
-}
-
 test "a crowded listing that's accepted can be renamed as previewed, and restored" (seed: u64) {
   var rng = random.new(seed)
   for _ in 0..20 {
@@ -230,17 +222,16 @@ test "a crowded listing that's accepted can be renamed as previewed, and restore
     expect previewed.map(words => words[2..].sorted()).sorted() == expected
     expect Set.of(previewed.map(words => words[0])).size == expected.size
 
-    original = Map.of(lines, line => (line.path().lower_ascii(), (line.path(), line.path())))
+    original = PlainDisk(lines.map(line => line.path()))
     var disk = copy original
     confirmed = session.say("CONFIRM")
-    carry_out(edit disk, fields(confirmed, "rename"))
+    for pair in fields(confirmed, "rename") { disk.move(pair[0], pair[1]) }
     for line in lines {
       base = previewed.first_where(words => words[2..].has(line.path()))?.first() else line.stem
-      name = "{line.folder}{base}{line.suffix}"
-      expect disk.get(name.lower_ascii()) == (name, line.path())
+      expect disk.origin_of("{line.folder}{base}{line.suffix}") == line.path()
     }
 
-    carry_out(edit disk, fields(confirmed, "reverse"))
+    for pair in fields(confirmed, "reverse") { disk.move(pair[0], pair[1]) }
     expect disk == original
   }
 }
@@ -751,9 +742,12 @@ test "a crowded listing is gathered under its usual names, unless two of them ar
     expect reply == "folder {shlex.quote(folder)}\n{named}"
     expect fields(confirmed, "rename") == expected
 
-    original = Map.of(lines, line => (line.path().lower_ascii(), (line.path(), line.path())))
+    original = PlainDisk(lines.map(line => line.path()))
     var disk = copy original
-    for keyword in ["rename", "reverse"] { carry_out(edit disk, fields(confirmed, keyword)) }
+    for pair in fields(confirmed, "rename") + fields(confirmed, "reverse") {
+      disk.move(pair[0], pair[1])
+    }
+
     expect disk == original
   }
 }
