@@ -58,18 +58,6 @@ test "a stranger's protocol closes the connection" with scenarios {
   })
 }
 
-test "only a session with a listing waits for hours, and not forever" with scenarios {
-  with_server(() => {
-    for name in ["a", "b"] { connect(name) }
-    _ = send("a", listing_request(wedding))
-    wait(11h, jumps: 10)
-    expect send("b", "") == "ERR closing the session was silent for too long\n"
-    expect send("a", "HELP\n").starts_with("help LISTING")
-    wait(13h, jumps: 10)
-    expect send("a", "") == "ERR closing the session was silent for too long\n"
-  })
-}
-
 test "a shutdown doesn't wait for an idle client" with scenarios {
   with_server(() => {
     connect("a")
@@ -170,10 +158,15 @@ test "a listing's stems are matched up before its files are grouped" with scenar
 
 const silent_too_long = "ERR closing the session was silent for too long\n"
 
-fn start_with_a_clue(connection: Str) {
+fn start_with_a_listing(connection: Str) {
   connect(connection)
-  reply = send(connection, listing_request(["a 14:00:00 a.JPG", "b 14:00:00 b.JPG"]) + "SAME a b\n")
-  expect reply.ends_with("OK clue 1 accepted\n")
+  reply = send(connection, listing_request(["a 14:00:00 a.JPG", "b 14:00:00 b.JPG"]))
+  expect reply.ends_with("OK 2 pictures in 2 files\n")
+}
+
+fn start_with_a_clue(connection: Str) {
+  start_with_a_listing(connection)
+  expect send(connection, "SAME a b\n").ends_with("OK clue 1 accepted\n")
 }
 
 test "clues outlast ten minutes of silence partway through a request" with scenarios {
@@ -203,14 +196,21 @@ const split_requests: List<(Text, Text)> = [
   ("LISTING\nEND\nLISTING\nEN", "D\n"),
 ]
 
+type Progress = greeted | has_listing | has_clue
+
 test "wherever it falls silent, a session lasts 12 hours with a listing and 10 minutes without"
     with scenarios {
   (start, rest) = each(split_requests)
-  has_listing = each(true, false)
-  limit = if has_listing { 12h } else { 10m }
+  progress = each(Progress.all)
+  limit = if progress is :greeted { 10m } else { 12h }
   with_server(() => {
     for name in ["back", "gone"] {
-      if has_listing { start_with_a_clue(name) } else { connect(name) }
+      match progress {
+        :greeted => connect(name)
+        :has_listing => start_with_a_listing(name)
+        :has_clue => start_with_a_clue(name)
+      }
+
       _ = send(name, start)
     }
 
