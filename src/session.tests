@@ -5,9 +5,47 @@ import ./disk { PlainDisk }
 import ./entries { Entry }
 import ./helpers { entries_of, frames, listing_of }
 
+// A session that's given requests as a client would write them.
+pub type Dialogue { session: Session }
+
+pub fn Dialogue.new(take listed: Listing) -> Dialogue { Dialogue { session: Session(listed) } }
+
+pub fn Dialogue.introduce(self) -> Text { @session.introduce() }
+
+pub fn Dialogue.say(edit self, line: Str) -> Text {
+  command = commands.parse(line) catch refusal { return refusal.reply() }
+  :on_listing(request) = command else panic("it isn't a request")
+  @session.run(request) catch refusal { refusal.reply() }
+}
+
+// Returns the lines of the reply that begin with a keyword.
+pub fn Dialogue.lines(edit self, line: Str, keyword: Str) -> List<Text> {
+  @say(line).lines().filter(each => each.starts_with("{keyword} ")).map(each => "{each}")
+}
+
+// Returns the reply's questions, without the answers that they offer.
+pub fn Dialogue.questions(edit self, line: Str) -> List<Text> {
+  @say(line)
+    .lines()
+    .filter(each => each.contains(" or SKIP?"))
+    .map(each => "{each.cut_text(" BEFORE,").0.trim_suffix(" SAME PICTURE or SKIP?")}")
+}
+
+pub fn Dialogue.skipped(self) -> Set<Size> { @session.skipped }
+
+pub fn Dialogue.folder_size(self) -> Int { @session.folder_size() }
+
+// Returns the words after the keyword, as a shell would read them, of each line that has it.
+pub fn fields(reply: Str, keyword: Str) -> List<List<Text>> {
+  reply.lines().filter(line => line.starts_with("{keyword} ")).map(line => {
+    words = shlex.split(line) else panic("a quote is left open")
+    copy words[1..]
+  })
+}
+
 // The z6 is an hour ahead, and the phone is ten minutes behind.
-fn wedding() -> Session {
-  Session(listing_of([
+pub fn wedding() -> Dialogue {
+  Dialogue(listing_of([
     "r5 14:00:00 r1.CR3",
     "r5 14:00:00 r1.JPG",
     "r5 14:05:00 r2.CR3",
@@ -18,94 +56,7 @@ fn wedding() -> Session {
   ]))
 }
 
-fn Session.say(edit self, line: Str) -> Text {
-  command = commands.parse(line) catch refusal { return refusal.reply() }
-  :on_listing(request) = command else panic("it isn't a request")
-  @run(request) catch refusal { refusal.reply() }
-}
-
-// Returns the lines of the reply that begin with a keyword.
-fn Session.lines(edit self, line: Str, keyword: Str) -> List<Text> {
-  @say(line).lines().filter(each => each.starts_with("{keyword} ")).map(each => "{each}")
-}
-
-test "each clue narrows a clock" {
-  var session = wedding()
-  expect session.lines("CLOCKS", "clock")
-    == ["clock r5 is the reference", "clock z6 is unknown", "clock phone is unknown"]
-  expect session.lines("SAME z1 p1", "clock")[2] == "clock phone is -1h10m2s to -1h9m58s from z6"
-  expect session.lines("BEFORE r1 z1", "clock")[1] == "clock z6 is +1h2m1s or less from r5"
-  expect session.lines("AFTER r2 z1", "clock")[1] == "clock z6 is +56m59s to +1h2m1s from r5"
-  expect session.lines("SAME r2 z2 500ms", "clock")[1..]
-    == ["clock z6 is +59m58s to +1h0m2s from r5", "clock phone is -10m4s to -9m56s from r5"]
-  expect session.lines("CLUES", "clue")[3] == "clue 4 SAME r2.CR3 z2.NEF 500ms"
-}
-
-test "a contradiction is refused with its rivals, and fits once one is forgotten" {
-  var session = wedding()
-  for line in ["SAME r2 z2", "BEFORE r1 z1", "SAME z1 p1"] { _ = session.say(line) }
-  expect session.say("BEFORE r3 p1") == """
-    clue 1 SAME r2.CR3 z2.NEF
-    clue 3 SAME z1.NEF p1.HEIC
-    because r3.CR3 was taken at least 2h57m56s after p1.HEIC
-    ERR conflict that contradicts clues 1, 3
-
-    """
-  expect session.say("CLUES").ends_with("OK 3 clues\n")
-  expect session.say("FORGET 3").ends_with("OK clue 3 forgotten\n")
-  expect session.say("FORGET 3") == "ERR clue there's no clue 3\n"
-  expect session.say("BEFORE r3 p1").ends_with("OK clue 4 accepted\n")
-}
-
-test "a clue needs two pictures, and can't overrule their camera" {
-  var session = wedding()
-  expect session.say("SAME r1.CR3 r1.JPG") == "ERR picture those are the same picture\n"
-  expect session.say("SAME r1 x") == "ERR picture no picture is called x\n"
-  expect session.say("AFTER r1 r2") == """
-    because r2.CR3 was taken at least 4m59s after r1.CR3
-    ERR conflict that contradicts the camera's own record
-
-    """
-}
-
-test "the server asks its best question, and a bare word answers it" {
-  var session = wedding()
-  expect session.introduce().contains("""
-    doubt 11 pairs of pictures could be in either order
-    ask r2.CR3 z2.NEF BEFORE, AFTER, SAME or SKIP? (settles at least 3)
-    """)
-  expect session.lines("ASK", "ask").size == 3
-
-  (answer, clue) = each(
-    ("same", "SAME r2.CR3 z2.NEF"),
-    ("near", "NEAR r2.CR3 z2.NEF 2m0s"),
-    ("near 1s", "NEAR r2.CR3 z2.NEF 1s"),
-    ("before", "BEFORE r2.CR3 z2.NEF"),
-    ("after", "BEFORE z2.NEF r2.CR3"),
-  )
-  expect session.lines(answer, "ask").size == 1
-  expect session.lines("CLUES", "clue") == ["clue 1 {clue}"]
-}
-
-test "skipped pictures aren't asked about again, and their doubt remains" {
-  var session = wedding()
-  next = session.lines("SKIP", "ask")[0]
-  expect not next.contains("r2") and not next.contains("z2")
-
-  for _ in 0..2 { _ = session.say("SKIP") }
-  expect session.say(each("SKIP", "NEAR", "NEAR 5s", "SAME z1"))
-    == "ERR state there's no question to answer\n"
-  expect session.lines("ASK", "doubt") == ["doubt 11 pairs of pictures could be in either order"]
-}
-
-test "once the clocks are known, there's nothing to ask" {
-  var session = wedding()
-  _ = session.say("SAME r2 z2")
-  expect session.say("SAME z1 p1")
-    .ends_with("doubt none, except between pictures a few seconds apart\nOK clue 2 accepted\n")
-}
-
-fn solved() -> Session {
+fn solved() -> Dialogue {
   var session = wedding()
   for line in ["SAME r2 z2", "SAME z1 p1"] { _ = session.say(line) }
   session
@@ -153,14 +104,14 @@ test "only names that were previewed can be confirmed" {
 
 test "stems that differ by a space are different pictures, and can be confirmed" {
   other = each("x/a .JPG", "x/ a.JPG", "x/a\u{a0}.JPG")
-  var session = Session(listing_of(["r5 10:00:00 x/a.JPG", "r5 10:00:01 {other}"]))
+  var session = Dialogue(listing_of(["r5 10:00:00 x/a.JPG", "r5 10:00:01 {other}"]))
   _ = session.say("NAME w")
   expect session.lines("CONFIRM", "rename")
     == ["rename x/a.JPG x/w-01-0001.JPG", "rename '{other}' x/w-01-0002.JPG"]
 }
 
 test "sidecars that differ only in an inner extension get different names" {
-  var session = Session(listing_of([
+  var session = Dialogue(listing_of([
     "r5 10:00:00 a.jpg",
     "r5 10:00:00 a.CR2.jpg",
     "- - a.jpg.xmp",
@@ -174,7 +125,7 @@ test "sidecars that differ only in an inner extension get different names" {
 // To a disk that ignores case, the ligature is "ff". To the server it isn't an extension, so the
 // stems differ although the paths clash.
 test "names that would overwrite a file are refused, and the session keeps its clues" {
-  var session = Session(listing_of([
+  var session = Dialogue(listing_of([
     "r5 10:00:00 a.tiff.jpg",
     "z6 10:00:00 b.NEF",
     "- - w-01-0001.ti\u{fb00}.jpg",
@@ -189,7 +140,7 @@ test "names that would overwrite a file are refused, and the session keeps its c
 }
 
 test "a stuck clock gets a note on the picture that's named first, and its order is left alone" {
-  var session = Session(listing_of(frames("a 14:00:00 ", 9500)))
+  var session = Dialogue(listing_of(frames("a 14:00:00 ", 9500)))
   expect session.introduce().lines().filter(line => line.starts_with("note ")) == [
     "note line 1000: IMG_1000.JPG is the first of 9,500 pictures with the same time;"
       + " the clock may be stuck, so their order is a guess",
@@ -201,14 +152,6 @@ test "a stuck clock gets a note on the picture that's named first, and its order
   expect named[8501] == "name w-01-8502 2026-06-13T14:00:00 IMG_0001.JPG"
 }
 
-// Returns the words after the keyword, as a shell would read them, of each line that has it.
-fn fields(reply: Str, keyword: Str) -> List<List<Text>> {
-  reply.lines().filter(line => line.starts_with("{keyword} ")).map(line => {
-    words = shlex.split(line) else panic("a quote is left open")
-    copy words[1..]
-  })
-}
-
 test "a crowded listing that's accepted can be renamed as previewed, and restored" (seed: u64) {
   var rng = random.new(seed)
   for _ in 0..20 {
@@ -216,7 +159,7 @@ test "a crowded listing that's accepted can be renamed as previewed, and restore
     expected = crowded.pictures(lines) else continue
     if expected.is_empty() { continue }
 
-    var session = Session(Listing(crowded.entries_from(lines), []))
+    var session = Dialogue(Listing(crowded.entries_from(lines), []))
     expect session.say("NAME 'A & B'").ends_with("CONFIRM accepts\n")
     previewed = fields(session.say("PREVIEW"), "name")
     expect previewed.map(words => words[2..].sorted()).sorted() == expected
@@ -307,19 +250,14 @@ fn expect_names_follow(previewed: [List<Text>], given: [Text]) {
 }
 
 test "a refused NAME leaves the names that were last previewed" {
-  var session = Session(listing_of(["r5 10:00:00 w-01-0001.JPG"]))
+  var session = Dialogue(listing_of(["r5 10:00:00 w-01-0001.JPG"]))
   _ = session.say("NAME v")
   expect session.say("NAME w").starts_with("ERR taken")
   expect session.lines("CONFIRM", "rename") == ["rename w-01-0001.JPG v-01-0001.JPG"]
 }
 
-test "a conflict within a burst gives no gap" {
-  var session = Session(listing_of(["r5 10:00:00 a1.JPG", "r5 10:00:00 a2.JPG"]))
-  expect session.say("AFTER a1 a2").starts_with("because a2.JPG was taken no earlier than a1.JPG\n")
-}
-
 test "a sidecar stays with the file that it extends, even if that extension is unknown" {
-  var session = Session(listing_of([
+  var session = Dialogue(listing_of([
     "om 10:00:00 a.ORF",
     "om 10:00:00 a.ORI",
     "om - a.ORI.xmp",
@@ -333,7 +271,7 @@ test "a sidecar stays with the file that it extends, even if that extension is u
 // Returns the path that each listed file has after the renames.
 fn new_paths(listed: [Entry]) -> Map<Text, Text> {
   var paths = Map.of(listed, entry => (entry.file.path(), entry.file.path()))
-  var session = Session(Listing(listed, []))
+  var session = Dialogue(Listing(listed, []))
   _ = session.say("NAME w")
   for pair in fields(session.say("CONFIRM"), "rename") { paths[pair[0]] = pair[1] }
   paths
@@ -429,7 +367,7 @@ const close_calls: List<Text> = [
 ]
 
 test "a wide SAME and a NEAR within one camera leave the question, and NEAR is refused as SAME is" {
-  var session = Session(listing_of(close_calls))
+  var session = Dialogue(listing_of(close_calls))
   expect session.say("SAME A1 B1 1m").contains("\nask A7.JPG B6.JPG ")
 
   reply = session.say("NEAR A2 A3")
@@ -443,7 +381,7 @@ test "a wide SAME and a NEAR within one camera leave the question, and NEAR is r
 }
 
 test "FIND shows a picture's matches, and changes nothing" {
-  var session = Session(listing_of(close_calls))
+  var session = Dialogue(listing_of(close_calls))
   expect session.say("FIND A4") == """
     search A4.JPG in b among 7 pictures from B1.JPG to B7.JPG
     OK no match is left out if the clues are true
@@ -465,7 +403,7 @@ test "FIND shows a picture's matches, and changes nothing" {
 }
 
 test "FIND names and shows pictures as a clue does, and has a line for each other camera" {
-  var session = Session(listing_of([
+  var session = Dialogue(listing_of([
     "z6 10:00:00 x/a.NEF",
     "r5 10:00:00 my card/a.JPG",
     "r5 10:00:00 my card/a.CR3",
@@ -483,12 +421,12 @@ test "FIND names and shows pictures as a clue does, and has a line for each othe
 }
 
 test "with one camera, FIND has nowhere to look" {
-  var session = Session(listing_of(["r5 10:00:00 a.JPG"]))
+  var session = Dialogue(listing_of(["r5 10:00:00 a.JPG"]))
   expect session.say("FIND a").starts_with("OK ")
 }
 
 test "NEAR turns a question into a search, until it's forgotten" {
-  var session = Session(listing_of(close_calls))
+  var session = Dialogue(listing_of(close_calls))
   expect session.introduce().contains("\nask A3.JPG B3.JPG ")
   expect session.say(each("SAME B3", "SAME B9")).starts_with("ERR state")
   expect session.say("NEAR") == """
@@ -504,18 +442,10 @@ test "NEAR turns a question into a search, until it's forgotten" {
   expect session.lines("NEAR 30s", "clock")[1] == "clock b is +59m59s to +1h1m1s from a"
 }
 
-// Returns the reply's questions, without the answers that they offer.
-fn Session.questions(edit self, line: Str) -> List<Text> {
-  @say(line)
-    .lines()
-    .filter(each => each.contains(" or SKIP?"))
-    .map(each => "{each.cut_text(" BEFORE,").0.trim_suffix(" SAME PICTURE or SKIP?")}")
-}
-
 const third_camera: List<Text> = ["c 13:00:00 C1.JPG", "c 13:10:00 C2.JPG", "c 13:20:00 C3.JPG"]
 
 test "searches come after the questions about order, by their cameras" {
-  var session = Session(listing_of(close_calls + third_camera))
+  var session = Dialogue(listing_of(close_calls + third_camera))
   in_b = "search A2.JPG in b among 2 pictures from B2.JPG to B3.JPG"
   in_c = "search A2.JPG in c among 1 picture from C2.JPG to C2.JPG"
   expect session.questions("NEAR A1 B1 1m") == ["ask A7.JPG C3.JPG"]
@@ -531,7 +461,7 @@ test "searches come after the questions about order, by their cameras" {
 }
 
 test "ASK shows three questions at most, of either kind" {
-  var session = Session(listing_of([
+  var session = Dialogue(listing_of([
     "a 10:00:00 a.JPG", "b 10:00:00 b.JPG", "c 10:00:00 c.JPG", "d 10:00:00 d.JPG",
   ]))
   for pair in ["d c", "b d", "c b"] { _ = session.say("NEAR {pair}") }
@@ -543,8 +473,8 @@ test "ASK shows three questions at most, of either kind" {
 }
 
 // The first question is a search for A2.
-fn searching() -> Session {
-  var session = Session(listing_of(close_calls))
+fn searching() -> Dialogue {
+  var session = Dialogue(listing_of(close_calls))
   expect session.say("NEAR A1 B1 1m") == """
     clock a is the reference
     clock b is +59m19s to +1h1m21s from a
@@ -586,7 +516,7 @@ test "SAME B means SAME A B, whatever B is" {
 test "SKIP moves a search to another scene, whose pictures can still be matches" {
   var session = searching()
   expect session.questions("SKIP") == ["search A6.JPG in b among 1 picture from B6.JPG to B6.JPG"]
-  expect session.skipped == Set.of([1, 2, 3, 4])
+  expect session.skipped() == Set.of([1, 2, 3, 4])
   expect session.questions("SKIP") == ["search A1.JPG in b among 1 picture from B1.JPG to B1.JPG"]
   expect session.say("SKIP") == "doubt 13 pairs of pictures could be in either order\nOK skipped\n"
   expect session.say(each("SKIP", "SAME B3")) == "ERR state there's no question to answer\n"
@@ -598,16 +528,16 @@ test "SKIP moves a search to another scene, whose pictures can still be matches"
 test "SKIP takes a search's own camera for 10 seconds each way, and keeps naming mode" {
   times = ["09.999", "10", "20", "20", "20", "30", "30.001"]
   lines = List.filled_by(7, i => "a 10:00:{times[i]} a{i}.JPG") + ["b 10:00:20 b.JPG"]
-  var session = Session(listing_of(lines))
+  var session = Dialogue(listing_of(lines))
   expect session.questions("NEAR a0 b")[0].starts_with("search a2.JPG ")
   _ = session.say("NAME w")
   expect session.questions("SKIP")[0].starts_with("search a0.JPG ")
-  expect session.skipped == Set.of([1, 2, 3, 4, 5])
+  expect session.skipped() == Set.of([1, 2, 3, 4, 5])
   expect session.say("CONFIRM").ends_with("OK 8 files to rename\n")
 }
 
-fn scattered() -> Session {
-  Session(listing_of([
+fn scattered() -> Dialogue {
+  Dialogue(listing_of([
     "r5 14:00:00 r5/IMG_1.CR3",
     "r5 - r5/IMG_1.xmp",
     "r5 14:00:00 jpg/IMG_1.JPG",
@@ -690,7 +620,7 @@ test "after a change to the clues, the files are gathered in their new order" {
 test "two files of a picture that would have one path can't be gathered, and the last names stay" {
   (first, other) = each(("a/x.CR3", "b/x.CR3"), ("a/x.JPG", "b/X.jpg"), ("a/x.xmp", "b/x.xmp"))
   var session =
-    Session(listing_of(["r5 10:00:00 a/x.DNG", "r5 10:00:00 {first}", "r5 10:00:00 {other}"]))
+    Dialogue(listing_of(["r5 10:00:00 a/x.DNG", "r5 10:00:00 {first}", "r5 10:00:00 {other}"]))
   _ = session.say("NAME v")
   confirmed = session.say("CONFIRM")
   expect confirmed.ends_with("OK 3 files to rename\n")
@@ -713,7 +643,7 @@ test "a listed file can't be the folder, or one that it's in" {
 
 test "a new name that's in use in the folder is refused" {
   other = each("- - all/w-01-0001.JPG", "- - ALL/w-01-0001.xmp", "- - all/w-01-0001.JPG/b.txt")
-  var session = Session(listing_of(["r5 10:00:00 r5/a.JPG", other]))
+  var session = Dialogue(listing_of(["r5 10:00:00 r5/a.JPG", other]))
   expect session.say("NAME w INTO all").ends_with("choose another prefix\n")
   expect session.say("NAME v INTO all").starts_with("folder all/\n")
 }
@@ -724,7 +654,7 @@ test "a crowded listing is gathered under its usual names, unless two of them ar
   var rng = random.new(seed)
   for _ in 0..20 {
     lines = crowded.draw(edit rng)
-    var session = Session(Listing(crowded.entries_from(lines), []) catch _ { continue })
+    var session = Dialogue(Listing(crowded.entries_from(lines), []) catch _ { continue })
     named = session.say("NAME w")
     usual = session.say("CONFIRM")
 
@@ -777,7 +707,7 @@ test "a sidecar that's beside two other cameras' pictures needs one of those cam
   expect renamed(pictures + ["z6 - x/IMG_1.xmp"])[2..] == ["x/w-01-0003.NEF", "x/w-01-0003.xmp"]
 
   listed = entries_of(pictures + ["r5 - x/IMG_1.xmp"])
-  reply = Session(Listing(listed, [])).introduce() catch refusal { refusal.reply() }
+  reply = Dialogue(Listing(listed, [])).introduce() catch refusal { refusal.reply() }
   expect reply.starts_with("problem line 4: x/IMG_1.xmp could belong to several pictures;")
   expect reply.ends_with("\nERR listing 1 problem; send the whole listing again\n")
 }
@@ -804,7 +734,7 @@ test "a phone's raw file and JPEG are one picture, and keep what follows .RAW-" 
     "p 14:00:01 PXL_20260613_140001456.raw-01.cover.jpg",
     "p 14:00:05 a.RAW-1.jpg",
   ]
-  expect Session(listing_of(lines)).introduce().ends_with("\nOK 3 pictures in 5 files\n")
+  expect Dialogue(listing_of(lines)).introduce().ends_with("\nOK 3 pictures in 5 files\n")
   expect renamed(lines) == [
     "w-01-0001.RAW-01.MP.COVER.jpg",
     "w-01-0001.RAW-02.ORIGINAL.dng",
@@ -831,7 +761,7 @@ test "a shot's files share a base name, however they go on after .RAW-" (seed: u
 }
 
 test "a name in use is reported first, then a file in the folder's way, then two files on one path" {
-  var session = Session(listing_of([
+  var session = Dialogue(listing_of([
     "a 14:00:00 x/a.CR3",
     "a 14:00:00 y/a.CR3",
     "a 14:00:00 z/a.CR3",
@@ -849,7 +779,7 @@ test "a name in use is reported first, then a file in the folder's way, then two
 
 // The stray's stem isn't a base name, as in the test of names that would overwrite a file.
 test "two files on one path are reported even if a listed file has it too, as no prefix would help" {
-  var session = Session(listing_of([
+  var session = Dialogue(listing_of([
     "a 14:00:00 x/a.tiff.jpg",
     "a 14:00:00 y/a.tiff.jpg",
     "- - all/w-01-0001.ti\u{fb00}.jpg",
@@ -865,7 +795,7 @@ test "a phone's picture is called by what comes before .RAW-, and its raw file s
     "- - PXL_101.RAW-02.ORIGINAL.dng.xmp",
     "r5 15:00:00 IMG_1.CR3",
   ]
-  var session = Session(listing_of(lines))
+  var session = Dialogue(listing_of(lines))
   expect session.introduce().ends_with("\nOK 3 pictures in 5 files\n")
   _ = session.say("SAME pxl_101 IMG_1")
   expect session.lines("CLUES", "clue") == ["clue 1 SAME PXL_101.RAW-02.ORIGINAL.dng IMG_1.CR3"]
@@ -887,7 +817,7 @@ test "a sidecar's backup is refused under the wrong camera, and follows it under
     == ["r6/w-01-0002.CR3", "r6/w-01-0002.xmp", "r6/w-01-0002.xmp.bak"]
 
   listed = entries_of(lines + ["r5 - r6/IMG_1.xmp.bak"])
-  reply = Session(Listing(listed, [])).introduce() catch refusal { refusal.reply() }
+  reply = Dialogue(Listing(listed, [])).introduce() catch refusal { refusal.reply() }
   expect reply.starts_with("problem line 4: r6/IMG_1.xmp.bak would be parted from r6/IMG_1.xmp;")
   expect reply.ends_with("\nERR listing 1 problem; send the whole listing again\n")
 }
