@@ -153,7 +153,7 @@ test "two files of a picture that would have one path can't be gathered, and the
   expect session.say("CONFIRM") == confirmed
 }
 
-// The stray's stem isn't a base name, as in the test of names that would overwrite a file.
+// The ligature hides the stray's base name from the check of stems, as in names.tests.
 test "two files on one path are reported even if a listed file has it too, as no prefix would help" {
   var session = Dialogue(listing_of([
     "a 14:00:00 x/a.tiff.jpg",
