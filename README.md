@@ -66,71 +66,13 @@ Lines marked `>` are the client's.
     OK 6 files to rename
 
 ## Renaming the files
-Paths in replies are quoted for a POSIX shell. With the reply to CONFIRM saved in reply.txt, this carries it out. Replies to other requests may be saved around it. It first checks that there's exactly one reply to CONFIRM, whole and with plain line ends. The server can't see the disk, so it also checks that each file is there, each new name is free and the folders can be written to. If not, it moves nothing, says why and fails. It notes each move in .last-renaming before it makes it.
+Paths in replies are quoted for a POSIX shell. With the reply to CONFIRM saved in reply.txt, this carries it out. Replies to other requests may be saved around it. It first checks that there's exactly one reply to CONFIRM, whole and with plain line ends. The server can't see the disk, so it also checks that each file is there, each new name is free and the folders can be written to. If not, it moves nothing, says why and fails. It notes each move in .last-renaming before it makes it. Here `$clocks` is this project's folder.
 
-    (
-      fail() { printf '%s\n' "$1" >&2; exit 1; }
-      there() { [ -e "$1" ] || [ -L "$1" ]; }
-      mark() { [ -L "$1" ] || tail -c 65536 <"$1" | cksum; }
-      next() { IFS= read -r old && IFS= read -r new; }
-      list=$(mktemp) && trap 'rm -f "$list"' EXIT || exit
-      { cat reply.txt; echo cut; } | LC_ALL=C awk -v q="'" '
-        function plain(path) { gsub(q, "", path); gsub(/\\/, q, path); return path }
-        # Spans all that is from CONFIRM, even half a keyword. The "cut" spoils a line with no end.
-        /^(rename|reverse) |^OK .* to rename|^r[a-z]*$/ { line[NR] = $0; last = NR; if (!first) first = NR }
-        END {
-          word = "([-+,./0-9:@A-Z_a-z]|" q "[^" q "]*" q "|\\\\" q ")+"
-          count = (last - first) / 2
-          gsub(",", "", line[last])
-          if (count < 1 || line[last] != "OK " count (count > 1 ? " files" : " file") " to rename") exit 1
-          for (i = 0; i < count; i++) {
-            text = line[first + i]
-            if (!match(text, "^rename " word " ")) exit 1
-            old = substr(text, 8, RLENGTH - 8); new = substr(text, RLENGTH + 1)
-            if (new !~ "^" word "$" || line[last - 1 - i] != "reverse " new " " old) exit 1
-            print plain(old); print plain(new)
-          }
-        }' >"$list" || fail "reply.txt must have exactly one reply to CONFIRM, whole and with plain line ends (not CRLF)"
-      while next; do
-        [ -f "$old" ] && [ ! "$old" -ef .last-renaming ] && ! there "$new" &&
-          [ -w "${old%"${old##*/}"}." ] && [ -w "${new%"${new##*/}"}." ] || fail "can't rename $old to $new"
-      done <"$list"
-      while next; do
-        printf '%s\n' "$old" "$new" "$(mark "$old")" >&3 &&
-          mv -n -- "$old" "$new" && ! there "$old" || fail "stopped at $old"
-      done <"$list" 3>.last-renaming
-    )
+    sh "$clocks/shell/rename.sh"
 
 This undoes the last renaming that was begun in this folder, even if it stopped partway, and whatever reply.txt now holds. **It reaches back only one renaming,** and one that was refused doesn't count.
 
-    (
-      fail() { printf '%s\n' "$1" >&2; exit 1; }
-      there() { [ -e "$1" ] || [ -L "$1" ]; }
-      mark() { [ -L "$1" ] || tail -c 65536 <"$1" | cksum; }
-      next() { IFS= read -r old && IFS= read -r new && IFS= read -r sum; }
-      found= keep=
-      [ -e .last-renaming ] && while next; do
-        there "$new" || continue
-        if there "$old"; then
-          [ "$(mark "$old")" = "$sum" ] && [ "$(mark "$new")" != "$sum" ] ||
-            fail "another file now has the name $old"
-        else
-          [ "$(mark "$new")" = "$sum" ] || [ ! .last-renaming -nt "$new" ] ||
-            fail "$new isn't the file that was $old"
-          [ -d "${old%"${old##*/}"}." ] || mkdir -p -- "${old%"${old##*/}"}." || exit
-          found=yes
-        fi
-      done <.last-renaming
-      [ "$found" ] || fail "there's nothing to take back"
-      while next; do
-        if there "$new" && ! there "$old"; then
-          mv -n -- "$new" "$old" && ! there "$new" || fail "stopped at $new"
-        elif there "$new" || ! there "$old"; then
-          printf '%s\n' "couldn't put back $new as $old" >&2; keep=yes
-        fi
-      done <.last-renaming
-      [ "$keep" ] || rm .last-renaming
-    )
+    sh "$clocks/shell/undo.sh"
 
 It moves nothing, says why and fails if there's nothing to take back, if another file has an old name that it needs, or if another file has taken a renamed one's place, as when you swap two names by hand. It knows each file by a checksum of its last 64 KB. A file that's dated after the renaming is taken for an edit, and goes back as the file whose name it has. If it refuses a file that you know is right, `touch` that file and run it again.
 

@@ -5,10 +5,21 @@ import subprocess
 from contextlib import contextmanager
 from datetime import datetime, timedelta
 from pathlib import Path
+from textwrap import dedent
 
 PORT = int(os.environ["PORT"])
-README = Path(__file__).resolve().parent.parent / "README.md"
-RENAME, UNDO = [block for block in README.read_text().split("\n\n") if "mv -n" in block]
+PROJECT = Path(__file__).resolve().parent.parent
+PARAGRAPHS = (PROJECT / "README.md").read_text().split("\n\n")
+
+
+def shown_in_readme(start):
+    """Returns README.md's one indented block that begins with this text."""
+    [block] = [dedent(block) for block in PARAGRAPHS if block.startswith("    " + start)]
+    return block
+
+
+RENAME = shown_in_readme('sh "$clocks/shell/rename.sh"')
+UNDO = shown_in_readme('sh "$clocks/shell/undo.sh"')
 
 
 @contextmanager
@@ -81,7 +92,8 @@ def save(folder, text):
 
 
 def run(commands, folder):
-    return subprocess.run(["sh", "-c", commands], cwd=folder, capture_output=True, text=True)
+    env = {**os.environ, "clocks": str(PROJECT), "TMPDIR": os.getcwd()}
+    return subprocess.run(["sh", "-c", commands], cwd=folder, env=env, capture_output=True, text=True)
 
 
 def succeeds(commands, folder):

@@ -3,12 +3,15 @@
 import os
 import random
 import shlex
+import shutil
 from concurrent.futures import ThreadPoolExecutor
 from itertools import combinations
 from pathlib import Path
 
 from helpers import RENAME, UNDO, Session, files_in, listing, make_files, picked, run, running_server, save
 from helpers import stamp, succeeds, text_of
+
+HOOKED_MV = Path("hooked/mv").resolve()
 
 TWO_PICTURES = [
     "r5 2026-06-13T14:00:00 r5/IMG_1.CR3",
@@ -46,9 +49,21 @@ def refusal(commands, folder):
     return shell.stderr
 
 
+def make_hooked_mv():
+    HOOKED_MV.parent.mkdir()
+    HOOKED_MV.write_text(f'#!/bin/sh\neval "$HOOK"\nexec {shutil.which("mv")} "$@"\n')
+    HOOKED_MV.chmod(0o755)
+
+
+def before_each_move(hook, commands):
+    """The same commands, whose mv first runs the hook. That sees mv's arguments."""
+    return f'export HOOK={shlex.quote(hook)} PATH={shlex.quote(str(HOOKED_MV.parent))}:"$PATH"\n{commands}'
+
+
 def stopping_after(moves, commands):
-    """The same commands, which are cut short as they begin one more move than this."""
-    return f'left={moves}; mv() {{ [ $((left -= 1)) -ge 0 ] || exit 1; command mv "$@"; }}\n{commands}'
+    """The same commands, which are killed as they begin one more move than this."""
+    hook = f'echo >>"$TALLY"; [ $(wc -l <"$TALLY") -le {moves} ] || {{ kill -KILL $PPID; exit 1; }}'
+    return f'export TALLY="$(mktemp)"\n{before_each_move(hook, commands)}'
 
 
 def undo_after_saving_another_reply():
@@ -118,8 +133,8 @@ def move_a_link_and_not_its_target():
 def stop_at_a_name_that_is_taken_meanwhile():
     """mv -n may skip a file and still succeed."""
     folder, _ = two_pictures("meanwhile")
-    intruder = 'mv() { [ "$3" != r6/IMG_7.CR3 ] || printf other >"$4"; command mv "$@"; }\n'
-    assert not succeeds(intruder + RENAME, folder)
+    intruder = '[ "$3" != r6/IMG_7.CR3 ] || printf other >"$4"'
+    assert not succeeds(before_each_move(intruder, RENAME), folder)
     assert succeeds(UNDO, folder) and files_in(folder) == {**AS_LISTED, "all/w-01-0002.CR3": "other"}
 
 
@@ -371,6 +386,7 @@ def main():
     tests += [stop_at_a_name_that_is_taken_meanwhile, rename_only_what_can_be_undone, never_overwrite_a_broken_link]
     tests += [refuse_a_damaged_reply, rename_from_a_whole_session, damage_plain_names, damage_quoted_names]
     tests += [accept_every_character, rename_on_a_changed_disk, drawn_histories]
+    make_hooked_mv()
     with running_server(), ThreadPoolExecutor() as pool:
         for test in [pool.submit(f) for f in tests]:
             test.result()
