@@ -3,6 +3,7 @@
 import ./companions { Group }
 import ./entries { Entry }
 import ./files { key }
+import ./stems
 
 pub spec fn times_in(groups: [Group], entry: Entry) -> Int {
   groups.sum(each => each.entries.count_of(entry))
@@ -67,7 +68,7 @@ pub spec fn tie(untimed: Entry, other: Entry) -> Int {
 
   is_beside = key(untimed.file.folder) == key(other.file.folder)
   if is_beside
-      and untimed.file.inner_suffix() is some(inner)
+      and stems.extended_suffix(untimed.file) is some(inner)
       and key(inner) == key(other.file.suffix) {
     return 4
   }

@@ -9,6 +9,7 @@ import ./belonging {
 import ./entries { Entry, Remark }
 import ./files { File, key }
 import ./stamps { Stamp, second }
+import ./stems
 
 // A camera may stamp a raw file and its JPEG slightly differently.
 const max_companion_gap = 2 * second
@@ -119,7 +120,7 @@ fn find_home(
   }
 
   place = places_to_look(entry).first_where(place => places.has(place)) else return :nowhere
-  if place is :in_camera(_, _) and entry.file.kind() is :raw | :image | :video {
+  if place is :in_camera(_, _) and entry.file.kind().is_picture() {
     // It may be a picture of its own, from after the counter rolled over.
     return :in_doubt("has the name of a picture in another folder; give its time")
   }
@@ -325,7 +326,8 @@ fn find_time_clashes(groups: [Group], places: Map<Place, List<Size>>) -> List<Re
 }
 
 // Files only look for pictures among those with times, so one may have missed the file that it's
-// really for. Renaming just one of the two would lose a picture's edits.
+// really for. Renaming just one of the two would lose a picture's edits. This looks the extended
+// file up by its whole path, so it's found whatever its stem, and whether or not it has a time.
 fn find_parted(groups: [Group], strays: [Entry]) -> List<Remark> {
   var homes = Map<Text, Size?>()
   for position, each in groups {
@@ -335,7 +337,7 @@ fn find_parted(groups: [Group], strays: [Entry]) -> List<Remark> {
   var stray_pictures = Map<Text, Entry>()
   for stray in strays {
     homes[key(stray.file.path())] = none
-    if stray.file.kind() is :raw | :image | :video { stray_pictures[stem_key(stray.file)] = stray }
+    if stray.file.kind().is_picture() { stray_pictures[stem_key(stray.file)] = stray }
   }
 
   var problems = List<Remark>()
@@ -343,7 +345,8 @@ fn find_parted(groups: [Group], strays: [Entry]) -> List<Remark> {
     if entry.stamp is not none { continue }
 
     home = homes[key(entry.file.path())]
-    if entry.file.extended() is some(extended) and homes.get(key(extended.path())) is some(other) {
+    if stems.extended(entry.file) is some(extended)
+        and homes.get(key(extended.path())) is some(other) {
       if home != other { problems.push(parted(entry, extended)) }
     } else if home is not none
         and entry.file.kind() is :sidecar
@@ -364,7 +367,8 @@ fn parted(entry: Entry, owner: File) -> Remark {
   )
 }
 
-// The closest place comes first. IMG_1.CR2.xmp extends IMG_1.CR2.
+// The closest place comes first. Each has the file's own stem, so IMG_1.CR2.xmp only finds the
+// file that it extends if they share a stem. If that leaves them apart, `find_parted` says so.
 fn places_to_look(entry: Entry) -> List<Place> {
   claim every j in 0..result.size {
     every i in 0..j { closeness(result[i]) > closeness(result[j]) }
@@ -384,7 +388,9 @@ fn places_to_look(entry: Entry) -> List<Place> {
 
   (folder, stem) = (key(entry.file.folder), key(entry.file.stem))
   var places = List<Place>()
-  if entry.file.inner_suffix() is some(inner) { places.push(:extending(folder, stem, key(inner))) }
+  if stems.extended_suffix(entry.file) is some(suffix) {
+    places.push(:extending(folder, stem, key(suffix)))
+  }
 
   if entry.camera is some(camera) { places.push(:in_camera_folder(camera, folder, stem)) }
 

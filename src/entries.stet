@@ -1,6 +1,6 @@
 // One line of a listing: CAMERA TIME PATH.
 import shlex
-import ./files { File, key }
+import ./files { File }
 import ./stamps { Stamp }
 
 const max_camera_size = 64
@@ -56,33 +56,4 @@ fn fields(text: Str) -> (Str, Str, Str)? {
 
   // More separators may line up the columns. After a tab, a space is part of the path.
   (camera, time, (try path).trim_start_chars(if has_tabs { "\t" } else { " " }))
-}
-
-// A name alone doesn't tell whether a.ORI.xmp has the stem "a" or "a.ORI". But if a.ORI is listed,
-// then a file with no time that extends it has its stem.
-pub fn with_shared_stems(listed: [Entry]) -> List<Entry> {
-  // Only the place where a stem ends can change.
-  claim result.size == listed.size and every i, entry in result {
-    entry.file.path() == listed[i].file.path()
-      and Entry { ..entry, file: listed[i].file } == listed[i]
-  }
-
-  has_time = Map.of(listed, entry => (key(entry.file.path()), entry.stamp is not none))
-  listed.map(entry => {
-    if entry.stamp is not none { return entry }
-    Entry { ..entry, file: with_shared_stem(entry.file, has_time) }
-  })
-}
-
-// Follows a file back through the listed files that it extends, as far as one that has a time.
-fn with_shared_stem(file: File, has_time: Map<Text, Bool>) -> File {
-  claim result.path() == file.path()
-
-  var shared = file, extended = file
-  loop {
-    extended = extended.extended() else return shared
-    is_timed = has_time.get(key(extended.path())) else return shared
-    shared = file.with_stem_of(extended) else return shared
-    if is_timed { return shared }
-  }
 }

@@ -83,10 +83,3 @@ test "a file's byte order mark isn't part of its first camera's name" {
   expect parse(1, "\u{feff}r5 2026-06-13T14:03:22 a.CR2").camera == "r5"
   expect parse(1, "\u{feff}-\t-\ta.xmp").camera is none
 }
-
-test "a stem is only shared with a listed file, and a suffix keeps to its limit" {
-  long = "x".repeat(28)
-  paths = ["a.ORI", "A.ori.xmp", "a.ORI.{long}", "x/a.ORI.xmp", "party.ann.xmp"]
-  listed = with_shared_stems(paths.map(path => parse(1, "- - {path}")))
-  expect listed.map(entry => entry.file.stem) == ["a", "A", "a.ORI", "a.ORI", "party.ann"]
-}

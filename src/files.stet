@@ -1,11 +1,15 @@
 // A listed file's path, split into the part that a rename changes and the parts that it keeps.
 import unicode
+import ./stems
 
 pub const max_path_size = 400
-const max_suffix_size = 32
+pub const max_suffix_size = 32
 
 // Where a picture has several files, the one whose kind comes first here stands for it.
 pub type Kind = raw | image | video | other | sidecar
+
+// Whether a file of this kind could be a picture by itself.
+pub fn Kind.is_picture(self) -> Bool { self is :raw | :image | :video }
 
 const raw_extensions = "3fr arw cr2 cr3 crw dng erf fff gpr iiq kdc mef mos mrw nef nrw orf pef raf"
   + " raw rw2 rwl sr2 srf srw x3f"
@@ -23,31 +27,6 @@ pub fn File.path(self) -> Text { "{@folder}{@stem}{@suffix}" }
 
 pub fn File.kind(self) -> Kind { kind_of(@suffix.cut_last('.').1 else return :other) }
 
-// For IMG_1.CR2.xmp this is ".CR2", the suffix of the file that it extends.
-pub fn File.inner_suffix(self) -> Str? {
-  inner = @suffix.cut_last('.').0
-  if inner.is_empty() { none } else { inner }
-}
-
-// The file that this one would extend, as IMG_1.CR2.xmp does IMG_1.CR2. That needs an extension
-// too.
-pub fn File.extended(self) -> File? {
-  name = "{@stem}{@suffix}".cut_last('.').0
-  stem = stem_of(name)
-  if stem.size == name.size { return none }
-  File { folder: @folder, stem, suffix: name[stem.size..] }
-}
-
-// The same file, with the stem of one that it extends, or none if its suffix would be too long.
-pub fn File.with_stem_of(self, other: File) -> File? {
-  claim if result is some(file) { file.path() == @path() }
-
-  name = "{@stem}{@suffix}"
-  suffix = name[other.stem.size..]
-  if suffix.size > max_suffix_size { return none }
-  File { folder: @folder, stem: name[..other.stem.size], suffix }
-}
-
 // Many disks ignore case and how accents are encoded, so names are always compared by this key.
 // To a disk, "a " and "a" are different stems, so the slashes stop name_key from trimming them.
 pub fn key(name: Str) -> Text { unicode.name_key("/{name}/") }
@@ -64,7 +43,7 @@ pub fn parse(given: Str) -> File fails InvalidPath {
   path = checked_path(given)
   name_start = if path.find_last('/') is some(slash) { slash + 1 } else { 0 }
   name = path[name_start..]
-  stem = stem_of(name)
+  stem = stems.stem_of(name)
   suffix = name[stem.size..]
   if suffix.size > max_suffix_size {
     fail InvalidPath { reason: "has an extension of over {max_suffix_size} bytes" }
@@ -105,38 +84,7 @@ pub fn has_unsafe_character(text: Str) -> Bool {
   text.has('\t') or text.has('\n') or text.char_list().any(c => c.is_unsafe_to_print())
 }
 
-// Further extensions only come off if they're a picture's, since a stem such as "18.05.33" has
-// dots. All of those do, so that the sidecar a.CR2.jpg.xmp has the stem of a.CR2.jpg.
-fn stem_of(name: Str) -> Str {
-  claim name.starts_with(result)
-
-  if find_raw_marker(name) is some(at) and at > 0 and name.size - at <= max_suffix_size {
-    return name[..at]
-  }
-
-  var stem = name.cut_last('.').0
-  if stem.is_empty() { return name }
-
-  loop {
-    (inner_stem, inner_extension) = stem.cut_last('.')
-    extension = inner_extension else return stem
-    if inner_stem.is_empty() or kind_of(extension) is :other | :sidecar { return stem }
-    stem = inner_stem
-  }
-}
-
-// A phone may call one shot's files a.RAW-01.COVER.jpg and a.RAW-02.ORIGINAL.dng.
-fn find_raw_marker(name: [u8]) -> Size? {
-  for at in 0..name.size {
-    if name[at..] is ['.', 'R' | 'r', 'A' | 'a', 'W' | 'w', '-', '0'..='9', '0'..='9', '.', ..] {
-      return at
-    }
-  }
-
-  none
-}
-
-fn kind_of(extension: Str) -> Kind {
+pub fn kind_of(extension: Str) -> Kind {
   lower = extension.lower_ascii()
   if raw_extensions.words().has(lower) { return :raw }
   if image_extensions.words().has(lower) { return :image }

@@ -1,4 +1,4 @@
-fn parts(path: Str) -> Text {
+pub fn parts(path: Str) -> Text {
   file = parse(path)
   "{file.folder}|{file.stem}|{file.suffix}"
 }
@@ -12,24 +12,6 @@ test "a path splits into folder, stem and suffix" {
   expect parts("party.ann.jpg") == "|party.ann|.jpg"
   expect parts("card/.DS_Store") == "card/|.DS_Store|"
   expect parts("README") == "|README|"
-}
-
-test "a stem ends before the first .RAW-, two digits and a dot" {
-  expect parts("x/a.b.RAW-01.MP.COVER.jpg") == "x/|a.b|.RAW-01.MP.COVER.jpg"
-  expect parts("a.jpg.raW-99.b.RAW-02.dng") == "|a.jpg|.raW-99.b.RAW-02.dng"
-  expect parts("a.RAW-01.b/c.d.jpg") == "a.RAW-01.b/|c.d|.jpg"
-
-  stem = each("a.RAW-1", "a.RAW-123", "a.RAW-0x", "a.RAW-01b", "aRAW-01", "a.RAW_01", "a.RAW-١٢")
-  expect parts("{stem}.jpg") == "|{stem}|.jpg"
-}
-
-test "a name is read as usual if .RAW- would leave no stem, or over 32 bytes of extensions" {
-  expect parts(".RAW-01.a.RAW-02.jpg") == "|.RAW-01.a.RAW-02|.jpg"
-
-  long = "é".repeat(10)
-  expect parts("a.RAW-01.{long}.jpg") == "|a|.RAW-01.{long}.jpg"
-  expect parts("a.RAW-01.{long}.jpeg") == "|a.RAW-01.{long}|.jpeg"
-  expect parts("a.RAW-01.{long}.RAW-02.jpg") == "|a.RAW-01.{long}.RAW-02|.jpg"
 }
 
 test "a file's kind comes from its last extension" {
