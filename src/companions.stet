@@ -32,22 +32,26 @@ type Place =
   | in_folder(folder: Text, stem: Text)
   | in_camera(camera: Text, stem: Text)
 
-pub fn group(listed: [Entry]) -> Grouping {
+pub fn group(parsed: [Entry]) -> Grouping {
+  // The claims are about the files once their stems are settled, which changes no path.
+  spec settled = stems.with_shared_stems(parsed)
+
   // Each listed file is in exactly one picture or among the strays, and nothing else is.
   claim if result.problems.is_empty() {
     every entry: Entry {
-      times_in(result.groups, entry) + result.strays.count_of(entry) == listed.count_of(entry)
+      times_in(result.groups, entry) + result.strays.count_of(entry) == settled.count_of(entry)
     }
   }
 
   // A picture has just the files that belong together, and a stray belongs to none.
   claim if result.problems.is_empty() {
-    every each in result.groups { is_one_picture(each, listed) }
+    every each in result.groups { is_one_picture(each, settled) }
   }
 
-  claim every stray in result.strays { is_stray(stray, listed) }
-  claim if result.problems.is_empty() { listed.all_distinct(entry => key(entry.file.path())) }
+  claim every stray in result.strays { is_stray(stray, settled) }
+  claim if result.problems.is_empty() { settled.all_distinct(entry => key(entry.file.path())) }
 
+  listed = stems.with_shared_stems(parsed)
   timed = group_timed(listed)
   places = index_places(timed)
   drawn_out = timed.filter_map(each => find_drawn_out(each))

@@ -1,12 +1,11 @@
 import ./entries { Entry }
 import ./listing { Listing }
-import ./stems
 
 // Parses a listing whose times are all on one day, as in "r5 14:03:22 IMG_1.CR2".
 pub fn entries_of(lines: [Text]) -> List<Entry> {
   var parsed = List<Entry>()
   for i, line in lines { parsed.push(entries.parse(i + 1, dated(line))) }
-  stems.with_shared_stems(parsed)
+  parsed
 }
 
 pub fn dated(line: Str) -> Text {

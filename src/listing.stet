@@ -10,6 +10,7 @@ import ./namesakes
 import ./refusal { Refusal }
 import ./shooting_order
 import ./stamps { Stamp }
+import ./stems
 
 pub const max_files = 50_000
 pub const max_cameras = 32
@@ -45,7 +46,10 @@ spec fn stands_for(picture: Picture, group: Group, cameras: [Text]) -> Bool {
 }
 
 // `unreadable` has the lines that couldn't be parsed, so that one refusal can show every problem.
-pub fn Listing.new(listed: [Entry], unreadable: [Remark]) -> Listing fails Refusal {
+pub fn Listing.new(parsed: [Entry], unreadable: [Remark]) -> Listing fails Refusal {
+  // The claims are about the files once their stems are settled, which changes no path.
+  spec listed = stems.with_shared_stems(parsed)
+
   // Each listed file is in exactly one picture or among the strays, and nothing else is.
   claim if succeeds {
     unreadable.is_empty()
@@ -67,7 +71,7 @@ pub fn Listing.new(listed: [Entry], unreadable: [Remark]) -> Listing fails Refus
     }
   }
 
-  Grouping { groups, strays: unplaced, problems: doubts } = companions.group(listed)
+  Grouping { groups, strays: unplaced, problems: doubts } = companions.group(parsed)
   problems = unreadable + doubts
   if not problems.is_empty() {
     fail Refusal {
@@ -77,7 +81,7 @@ pub fn Listing.new(listed: [Entry], unreadable: [Remark]) -> Listing fails Refus
     }
   }
 
-  cameras = cameras_of(listed)
+  cameras = cameras_of(parsed)
   unsorted = groups.map(group => Picture.of(group, cameras))
   pictures = shooting_order.sorted(unsorted)
   strays = unplaced.map(entry => entry.file)

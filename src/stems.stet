@@ -1,8 +1,8 @@
 // Decides where a file's stem ends, and which file it extends. A rename replaces the stem and keeps
 // the rest of the name, and only files with one stem can be one picture.
 //
-// `stem_of` goes by the name alone, as each line is read. Once the whole listing is known,
-// `with_shared_stems` corrects it for the files that extend others.
+// `stem_of` goes by the name alone, as each line is read. Then `companions.group`, which has the
+// whole listing, calls `with_shared_stems` to correct it for the files that extend others.
 import ./entries { Entry }
 import ./files { File, key, kind_of, max_suffix_size }
 

@@ -9,7 +9,6 @@ import ./listing { Listing, max_files }
 import ./refusal { Refusal }
 import ./replies
 import ./session { Session }
-import ./stems
 
 const max_line_size = 2048
 const max_listing_size = 8 << 20
@@ -94,7 +93,7 @@ fn serve_request(edit connection: Connection, edit session: Session?) -> Bool {
 }
 
 fn start(listed: [Entry], unreadable: [Remark]) -> (Session, Text) {
-  session = Session(Listing(stems.with_shared_stems(listed), unreadable))
+  session = Session(Listing(listed, unreadable))
   reply = session.introduce()
   (session, reply)
 }
