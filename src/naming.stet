@@ -1,11 +1,11 @@
 // Numbers the pictures in the order of the timeline, and divides them into parts at long pauses.
-import shlex
+import ./clashes
 import ./clues { Clue }
 import ./evidence { Evidence }
-import ./files { File, Folder, key }
+import ./files { Folder }
 import ./listing { Listing }
 import ./refusal { Refusal }
-import ./renames { Rename, overwrites_nothing, planned }
+import ./renames { overwrites_nothing, planned }
 
 const max_prefix_size = 64
 const reserved_in_names = ascii_set("./\\:*?\"<>|")
@@ -61,20 +61,8 @@ pub fn Plan.new(known: Evidence, prefix: Prefix, pause: Pause, folder: Folder? =
     }
   }
 
-  slots = slots_for(known, prefix, pause)
-  listed = known.listing.value
-  if find_taken(listed, slots) is some(path) { fail taken(path) }
-  if folder is some(wanted) and find_file_in_the_way(listed, wanted) is some(path) {
-    fail Refusal {
-      code: :taken,
-      message: "{shlex.quote(path)} is a listed file; choose another folder",
-    }
-  }
-
-  plan = Plan { slots, folder }
-  forward = renames.forward(listed, plan)
-  if renames.find_overwrite(listed, forward) is some(rename) { fail clash(rename, forward) }
-
+  plan = Plan { slots: slots_for(known, prefix, pause), folder }
+  clashes.check(known.listing.value, plan)
   plan
 }
 
@@ -92,27 +80,6 @@ fn slots_for(known: Evidence, prefix: Prefix, pause: Pause) -> List<Slot> {
     part: parts[i],
     base: numbered("{prefix}-{parts[i].zero_pad(part_width)}", i + 1, number_width),
   })
-}
-
-fn taken(path: Str) -> Refusal {
-  Refusal {
-    code: :taken,
-    message: "{shlex.quote(path)} already has one of these names; choose another prefix",
-  }
-}
-
-// A picture may have files with one extension in different folders, such as a backup copy. They
-// can't be gathered under any prefix, so that refusal shows both.
-fn clash(rename: Rename, all: [Rename]) -> Refusal {
-  target = key(rename.to.path())
-  twin = all.first_where(other => other != rename and key(other.to.path()) == target)
-    else return taken(rename.to.path())
-
-  both = "{shlex.quote(twin.from.path())} and {shlex.quote(rename.from.path())}"
-  Refusal {
-    code: :taken,
-    message: "{both} would have one path in that folder; leave out INTO, or list only one of them",
-  }
 }
 
 pub fn Plan.part_count(self) -> Int { @slots[@slots.size - 1].part }
@@ -181,41 +148,4 @@ fn divide(times: [Int], pause: Pause) -> List<Int> {
   }
 
   parts
-}
-
-// If no new name is in use, the renames are safe in any order, and so is stopping halfway. Stems
-// are compared, and not paths, so that a stray can't turn into some picture's companion either.
-// A folder counts too, since a file that's renamed to a folder's path would be moved into it.
-fn find_taken(listed: Listing, slots: [Slot]) -> Text? {
-  bases = Set.of(slots.map(slot => key(slot.base)))
-  for picture in listed.pictures {
-    for file in picture.files {
-      if find_base_in(file, bases) is some(path) { return path }
-    }
-  }
-
-  listed.strays.filter_map(file => find_base_in(file, bases)).first()
-}
-
-// Returns the path of the file, or of a folder that it's in, if that has one of the base names.
-fn find_base_in(file: File, bases: Set<Text>) -> Text? {
-  if bases.has(key(file.stem)) { return file.path() }
-
-  var end = 0
-  for name in file.folder.split('/') {
-    end += name.size + 1
-    if name.has('-') and bases.has(key(name.cut('.').0)) { return file.folder[..end] }
-  }
-
-  none
-}
-
-// A folder can't be made if a listed file has its path, or that of a folder that it's in.
-fn find_file_in_the_way(listed: Listing, folder: Folder) -> Text? {
-  paths = listed.path_keys()
-  for end, byte in folder.bytes {
-    if byte == '/' and paths.has(key(folder[..end])) { return folder[..end] }
-  }
-
-  none
 }

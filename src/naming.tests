@@ -2,7 +2,7 @@ import ./helpers { entries_of, listing_of }
 import ./model { Hint, Shot }
 import ./stamps { second }
 
-fn names(known: Evidence, pause: Pause) -> List<Text> {
+pub fn names(known: Evidence, pause: Pause) -> List<Text> {
   Plan(known, "w", pause).slots.map(slot => "{slot.base} {known.listing.value.label(slot.picture)}")
 }
 
@@ -29,13 +29,6 @@ test "names still sort when the numbers outgrow their usual widths" {
   expect bases.is_sorted() and bases[0] == "w-00001-00001" and bases[9999] == "w-10000-10000"
 }
 
-test "a prefix whose names are in use is refused" {
-  other = each("a 10:00:01 W-01-0001.JPG", "a 10:00:01 x/w-01-0002.CR2", "- - w-01-0001.xmp")
-  known = Evidence(listing_of(["a 10:00:00 a1.JPG", other]))
-  expect Plan(known, "w", 60 * second) fails Refusal { code: :taken, .. }
-  expect Plan(known, "v", 60 * second).slots[0].base == "v-01-0001"
-}
-
 test "a prefix can't leave its folder or add an extension" {
   expect Prefix.of(each("", "../x", "a/b", "a.b", "-rf", " a", "a\nb", "a:b")) is none
   expect Prefix.of("Zoë & Jo") is not none
@@ -59,19 +52,4 @@ test "sorted by name, pictures follow their cameras and the clues" (
   for clue in known.clues {
     if clue.relation is :before { expect bases[clue.first] < bases[clue.other] }
   }
-}
-
-test "a prefix is refused if a listed file's folder has one of its names" {
-  (other, folder) = each(
-    ("a 10:00:01 w-01-0001/b.JPG", "w-01-0001/"),
-    ("- - /x/W-01-0001.JPG/y/b.txt", "/x/W-01-0001.JPG/"),
-  )
-  known = Evidence(listing_of(["a 10:00:00 a", "a 10:00:00 a.JPG", other]))
-  reply = names(known, 60 * second).join(" ") catch refusal { refusal.reply() }
-  expect reply.starts_with("ERR taken {folder} already")
-}
-
-test "a folder may have the prefix as its name" {
-  known = Evidence(listing_of(["a 10:00:00 w/w-01/a.JPG"]))
-  expect names(known, 60 * second) == ["w-01-0001 w/w-01/a.JPG"]
 }

@@ -98,23 +98,3 @@ pub spec fn overwrites_nothing(listed: Listing, renames: [Rename]) -> Bool {
     }
   }
 }
-
-// Naming has already ruled out a clash of stems. This checks the whole paths, because a mistake
-// here would destroy a picture.
-pub fn find_overwrite(listed: Listing, renames: [Rename]) -> Rename? {
-  claim (result is none) == overwrites_nothing(listed, renames)
-
-  var paths = listed.path_keys()
-  for at, rename in renames {
-    invariant overwrites_nothing(listed, renames[..at])
-    invariant every path: Text {
-      paths.has(path)
-        == ((any file in files_in(listed.pictures, listed.strays) { key(file.path()) == path })
-          or any done in renames[..at] { key(done.to.path()) == path })
-    }
-
-    if not paths.add(key(rename.to.path())) { return rename }
-  }
-
-  none
-}

@@ -1,6 +1,6 @@
 import ./disk { PlainDisk }
 import ./evidence { Evidence }
-import ./helpers { entries_of, listing_of }
+import ./helpers { entries_of }
 
 // Names that are likely to clash with each other, and with the new ones.
 const folders = ["", "x/"]
@@ -32,15 +32,4 @@ test "renaming loses no file, and the reverse list restores every name" (lines: 
 
   for each in backward(renames) { disk.move(each.from.path(), each.to.path()) }
   expect disk == original
-}
-
-fn rename(from: Str, to: Str) -> Rename { Rename { from: files.parse(from), to: files.parse(to) } }
-
-test "the check rejects a rename onto any other file" {
-  listed = listing_of(["a 10:00:00 a.JPG", "a 10:00:01 b.JPG", "- - stray.txt"])
-  expect find_overwrite(listed, [rename("a.JPG", "1.JPG"), rename("b.JPG", "2.JPG")]) is none
-  expect find_overwrite(listed, [
-    rename("a.JPG", each("2.jpg", "B.JPG", "stray.txt")),
-    rename("b.JPG", "2.JPG"),
-  ]) is not none
 }
