@@ -1,23 +1,16 @@
 // Puts each camera's pictures in the order that it took them.
 import ./entries { Remark }
+import ./frame_numbers {
+  Series, added_number, counter_size, frame, is_after_rollover, is_before_rollover, is_rollover,
+  is_step_back,
+}
 import ./listing { Picture }
-
-// A camera's frame counter goes from 9999 back to 0001. Any digits before it stay as they are, so
-// P6139999 is followed by P6130001.
-const counter_size = 10_000
-const near_rollover = 1000
-
-// An import or an editor may add a shorter number after the camera's, as in IMG_0042-2.
-const min_frame_digits = 3
 
 // If more pictures than this have one stamp, the clock may have been stuck.
 const max_burst_size = 200
 
 // The pictures with one camera and stamp, and the same digits before their counters.
 data Burst { camera: Int, stamp: Int, leading_digits: Int }
-
-// What a stem has on each side of its frame number. For IMG_0042-2, that's "IMG_" and "-2".
-data Series { before: List<u8>, after: List<u8> }
 
 // The clock decides. In a burst that shares one stamp the frame numbers do, then any numbers that
 // were added after them, and then the listing.
@@ -129,13 +122,6 @@ pub fn find_step_back(ordered: [Picture]) -> Remark? {
   none
 }
 
-// `has_rolled_over` says whether another series, which may share the counter, rolled over between
-// the two frames. A leap of over half the counter is taken for a step back across its rollover.
-fn is_step_back(from: Int, to: Int, has_rolled_over: Bool) -> Bool {
-  is_leap = max(from, to) < counter_size and (to - from).abs() > counter_size / 2
-  if to < from { not (is_leap and has_rolled_over) } else { is_leap }
-}
-
 // Finds the earliest stamp that too many pictures share. The pictures are one camera's.
 pub fn find_stuck_clock(ordered: [Picture]) -> Remark? {
   bursts = ordered.chunks_by(picture => picture.stamp)
@@ -156,64 +142,4 @@ fn rank(picture: Picture, rolling_over: Set<Burst>) -> Int {
   number = frame(picture) else return -1
   has_rolled = is_after_rollover(number) and rolling_over.has(Burst.of(picture, number))
   if has_rolled { number + counter_size } else { number }
-}
-
-fn is_rollover(from: Int, to: Int) -> Bool {
-  is_before_rollover(from) and is_after_rollover(to) and from / counter_size == to / counter_size
-}
-
-fn is_before_rollover(number: Int) -> Bool { number % counter_size >= counter_size - near_rollover }
-
-fn is_after_rollover(number: Int) -> Bool { number % counter_size < near_rollover }
-
-fn Series.of(picture: Picture) -> Series {
-  stem = picture.files[0].stem.bytes
-  end = frame_end(stem)
-  Series { before: stem[..digits_start(stem[..end])], after: stem[end..] }
-}
-
-fn frame(picture: Picture) -> Int? {
-  claim if result is some(number) { number >= 0 }
-
-  stem = picture.files[0].stem.bytes
-  final_number(stem[..frame_end(stem)])
-}
-
-// The last run of digits after the frame number, such as the 1 in "IMG_0042 (1)".
-fn added_number(picture: Picture) -> Int? {
-  claim if result is some(number) { number >= 0 }
-
-  if frame(picture) is none { return none }
-
-  stem = picture.files[0].stem.bytes
-  after = stem[frame_end(stem)..]
-  last_digit = try after.find_last_where(byte => byte.is_digit())
-  final_number(after[..last_digit + 1])
-}
-
-// A frame number is the last run of digits that's long enough, or else those that end the stem.
-fn frame_end(stem: [u8]) -> Size {
-  claim result <= stem.size
-
-  var digits = 0
-  for at, byte in reverse stem {
-    digits = if byte.is_digit() { digits + 1 } else { 0 }
-    if digits == min_frame_digits { return at + digits }
-  }
-
-  stem.size
-}
-
-// The number that ends the text, or none if there isn't one or it's too large.
-fn final_number(text: [u8]) -> Int? {
-  claim if result is some(number) { number >= 0 }
-
-  text[digits_start(text)..].to_int()
-}
-
-fn digits_start(stem: [u8]) -> Size {
-  claim result <= stem.size and every byte in stem[result..] { '0' <= byte <= '9' }
-  claim result == 0 or not '0' <= stem[result - 1] <= '9'
-
-  (stem.find_last_where(byte => not byte.is_digit()) else return 0) + 1
 }
