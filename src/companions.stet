@@ -91,7 +91,7 @@ pub fn group(parsed: [Entry]) -> Grouping {
         }
       }
       :nowhere => strays.push(entry)
-      :in_doubt(reason) => problems.push(remark(entry, reason))
+      :in_doubt(reason) => problems.push(entry.remark(reason))
     }
   }
 
@@ -140,8 +140,6 @@ fn find_home(
 
   :picture(only)
 }
-
-pub fn remark(entry: Entry, text: Str) -> Remark { Remark.on(entry.line, entry.file, text) }
 
 // The folder doesn't count, since raw files and JPEGs often go to different cards. The time does,
 // since a camera uses a name again when its counter rolls over.
@@ -229,10 +227,9 @@ fn find_drawn_out(timed: Group) -> Remark? {
   last = try timed.entries.max_by(entry => time_of(entry))
   if time_of(last) - time_of(first) <= max_companion_gap { return none }
 
-  remark(
-    last,
+  last.remark(
     "has the name of line {first.line}, and a time that may or may not be the same picture's;"
-      + " give a picture's files one time",
+      + " give a picture's files one time"
   )
 }
 
@@ -251,7 +248,7 @@ fn find_repeats(listed: [Entry]) -> List<Remark> {
 
     path = key(entry.file.path())
     if first_lines.get(path) is some(first_line) {
-      problems.push(remark(entry, "repeats line {first_line}"))
+      problems.push(entry.remark("repeats line {first_line}"))
     } else {
       first_lines[path] = entry.line
     }
@@ -317,10 +314,9 @@ fn find_time_clashes(groups: [Group], places: Map<Place, List<Size>>) -> List<Re
       if first == position { continue }
 
       problems.push(
-        remark(
-          entry,
+        entry.remark(
           "has the name of line {groups[first].entries[0].line} but another time;"
-            + " give a companion - as its time, or move another picture to another folder",
+            + " give a companion - as its time, or move another picture to another folder"
         )
       )
     }
@@ -365,9 +361,8 @@ fn find_parted(groups: [Group], strays: [Entry]) -> List<Remark> {
 fn stem_key(file: File) -> Text { key(file.folder + file.stem) }
 
 fn parted(entry: Entry, owner: File) -> Remark {
-  remark(
-    entry,
-    "would be parted from {shlex.quote(owner.path())}; give that a time, or both one camera",
+  entry.remark(
+    "would be parted from {shlex.quote(owner.path())}; give that a time, or both one camera"
   )
 }
 

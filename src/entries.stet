@@ -17,6 +17,8 @@ pub fn Remark.on(line: Int, file: File, text: Str) -> Remark {
   Remark { line, text: "{shlex.quote(file.path())} {text}" }
 }
 
+pub fn Entry.remark(self, text: Str) -> Remark { Remark.on(@line, @file, text) }
+
 // The fields are separated by tabs, if the line has any, and otherwise by spaces. The path is the
 // rest of the line, so it needs no quotes.
 pub fn parse(line: Int, bytes: [u8]) -> Entry fails Remark {

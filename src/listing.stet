@@ -6,7 +6,7 @@ import ./belonging { is_one_picture, is_stray, times_in }
 import ./companions { Group, Grouping }
 import ./entries { Entry, Remark }
 import ./files { File, key }
-import ./namesakes
+import ./notes { notes_on }
 import ./refusal { Refusal }
 import ./shooting_order
 import ./stamps { Stamp }
@@ -95,18 +95,6 @@ pub fn Listing.new(parsed: [Entry], unreadable: [Remark]) -> Listing fails Refus
   var listing = Listing { cameras, pictures, strays, notes: notes_on(pictures, unplaced) }
   listing.index_files()
   listing
-}
-
-// Only the first notes are shown, so the kinds that can do the most harm come first.
-fn notes_on(pictures: [Picture], strays: [Entry]) -> List<Remark> {
-  rolls = pictures.chunks_by(picture => picture.camera)
-  steps_back = rolls.filter_map(roll => shooting_order.find_step_back(roll))
-  stuck_clocks = rolls.filter_map(roll => shooting_order.find_stuck_clock(roll))
-  kept_names = strays.map(
-    stray => companions.remark(stray, "has no time and no picture, so it keeps its name")
-  )
-
-  steps_back.reversed() + stuck_clocks + namesakes.find_close(pictures) + kept_names
 }
 
 fn Picture.of(group: Group, cameras: [Text]) -> Picture {

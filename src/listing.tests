@@ -1,6 +1,6 @@
 import random
 import ./crowded
-import ./helpers { entries_of, frames, listing_of }
+import ./helpers { entries_of, listing_of }
 
 fn sample() -> Listing {
   listing_of([
@@ -62,35 +62,4 @@ test "a listed file's path finds the picture that has that file, or else none" (
       expect (path, found) == (path, owner)
     }
   }
-}
-
-const parted_pair: List<Text> = ["a 14:00:00 raw/IMG_0007.CR3", "a 14:00:03 jpg/IMG_0007.JPG"]
-
-fn notes_shown(lines: [Text]) -> List<Text> { describe("note", listing_of(lines).notes) }
-
-test "files that keep their names don't crowd out a note about a namesake" {
-  shown = notes_shown(List.filled_by(25, i => "a - s{i + 1}.xmp") + parted_pair)
-  expect shown[0].starts_with("note line 27: jpg/IMG_0007.JPG has the name of line 26 ")
-  expect shown[1..20].all(line => line.ends_with("so it keeps its name"))
-  expect shown[20..] == ["note and 6 more"]
-}
-
-test "notes are about changed clocks, stuck clocks, namesakes and then kept names" {
-  changed: List<Text> = ["c 14:00:05 c1.JPG", "c 14:00:00 c2.JPG"]
-  shown = notes_shown(["a - s.xmp"] + parted_pair + frames("b 14:00:00 b/", 201) + changed)
-  expect shown.map(line => line.cut(':').0)
-    == ["note line 205", "note line 4", "note line 3", "note line 1"]
-}
-
-test "of the notes about changed clocks, the last camera's comes first" {
-  shown = notes_shown([
-    "a 14:00:05 A_001.JPG",
-    "a 14:00:00 A_002.JPG",
-    "b 14:00:05 B_001.JPG",
-    "b 14:00:00 B_002.JPG",
-  ])
-  expect shown.map(line => line.cut_text(" than").0) == [
-    "note line 3: B_001.JPG has an earlier frame number",
-    "note line 1: A_001.JPG has an earlier frame number",
-  ]
 }

@@ -1,13 +1,6 @@
 // Puts each camera's pictures in the order that it took them.
-import ./entries { Remark }
-import ./frame_numbers {
-  Series, added_number, counter_size, frame, is_after_rollover, is_before_rollover, is_rollover,
-  is_step_back,
-}
+import ./frame_numbers { added_number, counter_size, frame, is_after_rollover, is_before_rollover }
 import ./listing { Picture }
-
-// If more pictures than this have one stamp, the clock may have been stuck.
-const max_burst_size = 200
 
 // The pictures with one camera and stamp, and the same digits before their counters.
 data Burst { camera: Int, stamp: Int, leading_digits: Int }
@@ -92,46 +85,6 @@ fn bursts_rolling_over(pictures: [Picture]) -> Set<Burst> {
   }
 
   bursts
-}
-
-// Finds the first picture whose frame number went back although its time went forward, which is
-// what a clock that was set back leaves behind. The pictures are one camera's.
-pub fn find_step_back(ordered: [Picture]) -> Remark? {
-  // Each is compared with the last of its own series, since a video or an edit may come between.
-  var last_in_series = Map<Series, Size>(), last_rollover = 0
-  for at, later in ordered {
-    to = frame(later) else continue
-    series = Series.of(later)
-    previous = last_in_series.get(series) else at
-    last_in_series[series] = at
-
-    earlier = ordered[previous]
-    from = frame(earlier) else panic("only pictures with frame numbers are kept")
-    if is_rollover(from, to) {
-      last_rollover = at
-    } else if is_step_back(from, to, has_rolled_over: last_rollover > previous) {
-      return Remark.on(
-        later.line,
-        later.files[0],
-        "has an earlier frame number than line {earlier.line} but a later time;"
-          + " if the clock was changed, list the pictures after the change as another camera",
-      )
-    }
-  }
-
-  none
-}
-
-// Finds the earliest stamp that too many pictures share. The pictures are one camera's.
-pub fn find_stuck_clock(ordered: [Picture]) -> Remark? {
-  bursts = ordered.chunks_by(picture => picture.stamp)
-  stuck = try bursts.first_where(burst => burst.size > max_burst_size)
-  Remark.on(
-    stuck[0].line,
-    stuck[0].files[0],
-    "is the first of {stuck.size.with_commas()} pictures with the same time;"
-      + " the clock may be stuck, so their order is a guess",
-  )
 }
 
 fn Burst.of(picture: Picture, number: Int) -> Burst {

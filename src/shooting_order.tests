@@ -1,10 +1,8 @@
 import random
-import ./helpers { frames, listing_of }
-
-fn in_order(lines: [Text]) -> List<Picture> { listing_of(lines).pictures }
+import ./helpers { listing_of }
 
 fn stems(lines: [Text]) -> Text {
-  in_order(lines).map(picture => picture.files[0].stem).join(" ")
+  listing_of(lines).pictures.map(picture => picture.files[0].stem).join(" ")
 }
 
 test "the clock outranks the frame number" {
@@ -20,14 +18,6 @@ test "a burst follows its frame numbers, even across a rollover" {
 
 test "without frame numbers, a burst follows the listing" {
   expect stems(["r5 10:00:00 rings.CR2", "r5 10:00:00 kiss.CR2"]) == "rings kiss"
-}
-
-test "a clock that was set back is noticed, and a rollover isn't" {
-  set_back = in_order(["r5 10:00:00 I_1.CR2", "r5 10:30:00 I_2.CR2", "r5 10:10:00 I_3.CR2"])
-  expect find_step_back(set_back)?.line == 2
-
-  usual = in_order(["r5 10:00:00 I_9999.CR2", "r5 10:01:00 I_0002.CR2", "r5 10:02:00 C0001.MP4"])
-  expect find_step_back(usual) is none
 }
 
 test "in a burst, a picture with no frame number comes first, and equal numbers follow the listing" {
@@ -105,48 +95,6 @@ test "a counter rolls over even if other digits come before it" {
   expect listing_of(["om 10:00:00 P6139999.ORF", "om 10:00:01 P6130001.ORF"]).notes.is_empty()
 }
 
-test "a clock that was reset is noticed, even if a video is next to the step" {
-  reset = in_order([
-    "r5 10:00:00 IMG_0001.CR2",
-    "r5 10:01:00 IMG_0002.CR2",
-    "r5 00:00:10 IMG_0003.CR2",
-    "r5 00:01:10 MVI_0004.MP4",
-  ])
-  expect find_step_back(reset)?.line == 1
-}
-
-test "there's a note just when photos or videos come out of shooting order" (seed: u64) {
-  var rng = random.new(seed), lines = List<Text>(), clock = 600
-  (first_frame, changed_at) = ([1, 5000, 9995][rng.below(3)], rng.below(12))
-  added = each("", "-2", " (1)", "-Edit")
-  for i in 0..12 {
-    clock += if i == changed_at { 5 - 10 * rng.below(30) } else { 10 }
-    frame = ((first_frame + i - 1) % 9999 + 1).zero_pad(4) + added
-    name =
-      ["IMG_{frame}.CR2", "IMG_{frame}.CR2", "MVI_{frame}.MP4", "take {i} edit.JPG"][rng.below(4)]
-    lines.push("r5 10:{(clock / 60).zero_pad(2)}:{(clock % 60).zero_pad(2)} {name}")
-  }
-
-  listed = listing_of(lines)
-  are_in_order = ["IMG_", "MVI_"].all(
-    start => listed.pictures
-      .filter(picture => picture.files[0].stem.starts_with(start))
-      .map(picture => picture.line)
-      .is_sorted()
-  )
-  expect (lines, listed.notes.is_empty()) == (lines, are_in_order)
-}
-
-test "a clock that was reset is noticed on a day when the counter rolled over" {
-  reset: List<Text> = ["r5 10:00:00 I_8500.CR2", "r5 00:00:10 I_9999.CR2", "r5 00:01:00 I_0001.CR2"]
-  expect find_step_back(in_order(reset))?.line == 1
-}
-
-test "videos that share the photos' counter may be far from its rollover" {
-  day: List<Text> = ["r5 10:00:00 MVI_8500.MP4", "r5 11:00:00 I_9999.CR2", "r5 11:00:01 I_0001.CR2"]
-  expect find_step_back(in_order(day + ["r5 12:00:00 MVI_1500.MP4"])) is none
-}
-
 test "a burst follows its frame numbers when an import has added to its names" {
   burst: List<Text> = [
     "a 14:00:00 IMG_0043-2.CR3",
@@ -186,16 +134,6 @@ test "a frame number is the last long run of digits, or else the digits that end
     == "cover IMG_9 IMG_10"
 }
 
-test "a changed clock is noticed between stems that are alike on both sides of the frame number" {
-  later = "a 14:00:05 IMG_0001-2.JPG"
-  [note] = listing_of([later, "a 14:00:00 IMG_0002-2.JPG"]).notes else panic("expected one note")
-  expect note.line == 1
-  expect note.text.starts_with("IMG_0001-2.JPG has an earlier frame number than line 2 ")
-
-  unlike = each("IMG_0002", "IMG_0002-3", "IMG_0002_2", "DSC_0002-2")
-  expect listing_of([later, "a 14:00:00 {unlike}.JPG"]).notes.is_empty()
-}
-
 test "a number that's too large counts as none, and so has no number added to it" {
   huge = "9".repeat(20)
   (first, other) = ("a 14:00:00 001_{huge}-2.JPG", "a 14:00:00 000_{huge}-1.JPG")
@@ -231,29 +169,4 @@ test "where frame numbers differ, the order of the listing changes nothing" (see
   first = stems(lines)
   rng.shuffle(edit lines)
   expect stems(lines) == first
-}
-
-fn notes(lines: [Text]) -> List<Remark> { listing_of(lines).notes }
-
-test "a clock may be stuck if more than 200 pictures have one stamp" {
-  expect notes(frames("a 14:00:00 ", 200)).is_empty()
-
-  [note] = notes(frames("a 14:00:00 ", 201)) else panic("expected one note")
-  expect note.line == 1 and note.text.contains(" 201 pictures ")
-}
-
-test "only one camera's pictures with exactly one stamp count toward a stuck clock" {
-  extra = each("b 14:00:00 IMG_0201.JPG", "a 14:00:00.001 IMG_0201.JPG", "a 14:00:00 IMG_0200.CR3")
-  expect notes(frames("a 14:00:00 ", 200) + ["{extra}"]).is_empty()
-}
-
-test "each camera gets one note, about the earliest stamp at which it was stuck" {
-  lines = frames("a 14:00:02 late_", 300)
-    + frames("b 14:00:01 b_", 202)
-    + frames("a 14:00:01 early_", 201).reversed()
-    + frames("a 14:00:00 few_", 200)
-  expect notes(lines).map(note => (note.line, note.text.cut_text(" pictures").0)) == [
-    (703, "early_IMG_0001.JPG is the first of 201"),
-    (301, "b_IMG_0001.JPG is the first of 202"),
-  ]
 }
