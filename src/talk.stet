@@ -19,7 +19,6 @@ const working_memory_per_file = 8192
 // INTO's folder is in two lines for each file, and each is held about three times as it's sent.
 const folder_copies_per_file = 6
 
-// The next clue may take a long search, and hanging up would lose the others.
 const idle_timeout_with_listing = 12h
 
 // With no read_timeout, a session's idle timeout also applies partway through a request.
@@ -61,35 +60,55 @@ fn serve_request(edit connection: Connection, edit session: Session?) -> Bool {
       connection.send("OK bye\n")
       return false
     }
-    :listing => {
-      (listed, unreadable) = read_listing(edit connection)
-      if session is not none {
-        fail Refusal { code: :state, message: "this session has its listing; connect again" }
-      }
-
-      connection.reserve_memory(listed.size * working_memory_per_file)
-      (started, reply) =
-        cores.compute(() => start(listed, unreadable)) else fail listener.EndReason.aborted
-      session = started
-      connection.idle_timeout = idle_timeout_with_listing
-      connection.evict_when_full = :never
-      connection.send(reply)
-    }
-    :on_listing(request) => {
-      current = session else fail Refusal { code: :state, message: "send a LISTING first" }
-      if request is :name(_, _, _) | :preview(_) | :confirm {
-        per_file = working_memory_per_file + folder_copies_per_file * current.folder_size()
-        connection.reserve_memory(current.file_count() * per_file)
-      }
-
-      (changed, reply) =
-        cores.compute(() => run(current, request)) else fail listener.EndReason.aborted
-      session = changed
-      connection.send(reply)
-    }
+    :listing => serve_listing(edit connection, edit session)
+    :on_listing(request) => serve_on_listing(edit connection, edit session, request)
   }
 
   true
+}
+
+fn serve_listing(edit connection: Connection, edit session: Session?) {
+  (listed, unreadable) = read_listing(edit connection)
+  if session is not none {
+    fail Refusal { code: :state, message: "this session has its listing; connect again" }
+  }
+
+  connection.reserve_memory(listed.size * working_memory_per_file)
+  (started, reply) =
+    cores.compute(() => start(listed, unreadable)) else fail listener.EndReason.aborted
+  session = started
+  keep_through_silence(edit connection)
+  connection.send(reply)
+}
+
+fn serve_on_listing(edit connection: Connection, edit session: Session?, request: Request) {
+  current = session else fail Refusal { code: :state, message: "send a LISTING first" }
+  if memory_for(request, current) is some(bytes) { connection.reserve_memory(bytes) }
+
+  (changed, reply) = cores.compute(() => run(current, request)) else fail listener.EndReason.aborted
+  session = changed
+  connection.send(reply)
+}
+
+// The next clue may take a long search, and hanging up would lose the others.
+fn keep_through_silence(edit connection: Connection) {
+  connection.idle_timeout = idle_timeout_with_listing
+
+  // Otherwise, a full listener would make room for a newcomer by ending a session that has gone
+  // quiet partway through a request.
+  connection.evict_when_full = :never
+}
+
+// The memory to reserve for a request that names every file, or none for any other.
+//
+// All three get the budget of the largest, which is CONFIRM's, with the folder of the last NAME
+// that was accepted. So a NAME is budgeted by the previous one's folder, which is only more than
+// it needs. Its own folder is in just one line of its reply, and the copies that it makes to check
+// the new paths fit in the working memory.
+fn memory_for(request: Request, session: Session) -> Int? {
+  if request is not :name(_, _, _) | :preview(_) | :confirm { return none }
+
+  session.file_count() * (working_memory_per_file + folder_copies_per_file * session.folder_size())
 }
 
 fn start(listed: [Entry], unreadable: [Remark]) -> (Session, Text) {
