@@ -27,50 +27,47 @@ pub type Request =
 // A reply to the first question that the server asked.
 pub type Answer = same | same_as(picture: Text) | near(Tolerance) | before | after | skip
 
-table Verb | arguments: Str                 | purpose: Str {
-  listing  | ""                             | "then a line of CAMERA TIME PATH for each file, and END"
-  same     | "[A B [WITHIN]]"               | "A and B show the same moment, within 1s or as given"
-  near     | "[A B] [WITHIN]"               | "A and B are too close to call, within 2m or as given"
-  before   | "[A B]"                        | "A was taken before B"
-  after    | "[A B]"                        | "A was taken after B"
-  ask      | ""                             | "show the best questions"
-  skip     | ""                             | "never ask about the first question's pictures, or a search's scene"
-  find     | "A"                            | "show where each other camera could have A's moment"
-  forget   | "NUMBER"                       | "take a clue back"
-  clues    | ""                             | "show the clues so far"
-  clocks   | ""                             | "show how wrong each clock may be"
-  name     | "PREFIX [PAUSE] [INTO FOLDER]" | "preview names, with a new part after 20m or as given; INTO gathers the files"
-  preview  | "[PART]"                       | "show every picture's new name"
-  confirm  | ""                             | "get the rename list and its reverse"
-  help     | ""                             | "show this"
-  quit     | ""                             | "end the session"
+// Each row is a line of HELP. A command is read as the first row that begins with its word, so
+// `same` takes all of SAME's forms, and `same_as` is only there to explain one of them.
+table Verb | usage: Str                          | purpose: Str {
+  listing  | "LISTING"                           | "then a line of CAMERA TIME PATH for each file, and END"
+  same     | "SAME [A B [WITHIN]]"               | "A and B show the same moment, within 1s or as given"
+  same_as  | "SAME B"                            | "B shows the moment that's searched for"
+  near     | "NEAR [A B] [WITHIN]"               | "A and B are too close to call, within 2m or as given"
+  before   | "BEFORE [A B]"                      | "A was taken before B"
+  after    | "AFTER [A B]"                       | "A was taken after B"
+  ask      | "ASK"                               | "show the best questions"
+  skip     | "SKIP"                              | "never ask about the first question's pictures, or a search's scene"
+  find     | "FIND A"                            | "show where each other camera could have A's moment"
+  forget   | "FORGET NUMBER"                     | "take a clue back"
+  clues    | "CLUES"                             | "show the clues so far"
+  clocks   | "CLOCKS"                            | "show how wrong each clock may be"
+  name     | "NAME PREFIX [PAUSE] [INTO FOLDER]" | "preview names, with a new part after 20m or as given; INTO gathers the files"
+  preview  | "PREVIEW [PART]"                    | "show every picture's new name"
+  confirm  | "CONFIRM"                           | "get the rename list and its reverse"
+  help     | "HELP"                              | "show this"
+  quit     | "QUIT"                              | "end the session"
 }
 
-fn Verb.usage(self) -> Text { "{@name.upper_ascii()} {@arguments}".trim() }
+fn Verb.word(self) -> Str { @usage.cut(' ').0 }
+
+fn find_verb(word: Str) -> Verb? {
+  Verb.all.first_where(verb => verb.word().equals_no_case_ascii(word))
+}
 
 pub const help_summary = "A and B are paths or names; leave them out to answer the first question"
 
 pub fn help() -> List<Text> {
-  var lines = List<Text>()
-  for verb in Verb.all {
-    lines.push(help_line(verb.usage(), verb.purpose))
-    if verb is :same {
-      lines.push(help_line("SAME B", "B shows the moment that's searched for"))
-    }
-  }
-
-  lines
+  Verb.all.map(verb => "help {verb.usage.pad_end(20)}  {verb.purpose}")
 }
-
-fn help_line(usage: Str, purpose: Str) -> Text { "help {usage.pad_end(20)}  {purpose}" }
 
 pub fn parse(line: [u8]) -> Command fails Refusal {
   unknown = Refusal { code: :unknown, message: "that isn't a command; try HELP" }
   text = line.utf8() else fail unknown
-  verb = Verb.from_name((text.words().first() else fail unknown).lower_ascii()) else fail unknown
+  verb = find_verb(text.words().first() else fail unknown) else fail unknown
   words = shlex.split(text) else fail Refusal { code: :usage, message: "a quote is left open" }
   parse_arguments(verb, words[1..])
-    else fail Refusal { code: :usage, message: "expected {verb.usage()}" }
+    else fail Refusal { code: :usage, message: "expected {verb.usage}" }
 }
 
 fn parse_arguments(verb: Verb, arguments: [Text]) -> Command? {

@@ -24,12 +24,12 @@ test "wrong arguments are told apart from an unknown command" {
   wrong =
     each("BEFORE a", "SAME a b -1s", "SAME a b 25h", "SAME a b 5", "FORGET x", "CLUES a", "SAME 'a")
   expect parse(wrong) fails Refusal { code: :usage, .. }
-  expect parse(each("", "SAEM a b", "it's")) fails Refusal { code: :unknown, .. }
+  expect parse(each("", "SAEM a b", "SAME_AS b", "it's")) fails Refusal { code: :unknown, .. }
 }
 
 test "no line causes a panic" (verb: Verb, rest: List<u8>) {
   _ = parse(rest) catch _ { Command.help }
-  _ = parse(concat([verb.name, " ", rest])) catch _ { Command.help }
+  _ = parse(concat([verb.word(), " ", rest])) catch _ { Command.help }
 }
 
 test "NAME needs a usable prefix and a positive pause" {
