@@ -85,6 +85,7 @@ pub fn Listing.new(parsed: [Entry], unreadable: [Remark]) -> Listing fails Refus
   unsorted = groups.map(group => Picture.of(group, cameras))
   pictures = shooting_order.sorted(unsorted)
   strays = unplaced.map(entry => entry.file)
+  prove every entry in unplaced { listed.has(entry) and is_stray(entry, listed) }
   proof keeps_every_file(listed, groups, unplaced, unsorted, pictures)
   proof permutation_distinct(
     files_in(pictures, strays),
