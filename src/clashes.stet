@@ -80,15 +80,15 @@ fn find_overwrite(listed: Listing, list: [Rename]) -> Overwrite? {
   claim (result is none) == overwrites_nothing(listed, list)
 
   listed_paths = listed.path_keys()
-  var targets = Map<Text, Size>()  // the position of the rename onto each path
+  var targets = Map<Text, Size>()  // the position of the first rename onto each path
   for at, rename in list {
     invariant overwrites_nothing(listed, list[..at])
+    invariant every _, position in targets { position < at }
     invariant every path: Text {
       targets.has(path) == any done in list[..at] { key(done.to.path()) == path }
     }
 
     target = key(rename.to.path())
-    if targets.get(target) is some(earlier) { return :same_target(list[earlier], rename) }
     if listed_paths.has(target) {
       // If a later rename has this path too, another prefix wouldn't help, so that's the reason.
       later = list[at + 1..].first_where(other => key(other.to.path()) == target)
@@ -96,7 +96,8 @@ fn find_overwrite(listed: Listing, list: [Rename]) -> Overwrite? {
       return :same_target(later, rename)
     }
 
-    targets[target] = at
+    first = targets.get_or_insert(target, at)
+    if first != at { return :same_target(list[first], rename) }
   }
 
   none
