@@ -11,7 +11,7 @@
 8. A picture is among another's matches just when it could show the same moment. So if my clues are true, the one that I'm looking for is never left out.
 9. Two cameras that a NEAR clue joins get no question about order. Once I answer their search with one of its matches, no pair from those two cameras is in doubt.
 10. After NAME with INTO, every file in the rename list goes into that folder, with the file name that it would have had without INTO. Without INTO, each file stays in its own folder.
-11. README.md's commands only begin a renaming that they can undo. The undo gives a file its own old name and no other, and never overwrites a file. A file that has been saved under one of the new names since the renaming counts as an edit of the file that was given that name, and goes back in its place.
+11. README.md's commands only begin a renaming that they can undo. The undo gives a file its own old name and no other, and never overwrites a file. A file that has been saved under one of the new names since the renaming counts as an edit of the file that was given that name, and goes back to that file's old name.
 
 ## Other rules
 **Pictures**
